@@ -1,4 +1,4 @@
-// Points, lines and boxes on the floor plan, with y pointing down the page.
+// Points, lines and areas on the floor plan, with y pointing down the page.
 
 pub data Vector { x: F64 = 0.0, y: F64 = 0.0 }
 pub Vector is vector
@@ -44,6 +44,48 @@ pub fn Line.nearest_to(self, place: Vector) -> Vector {
   @at(@fraction_beside(place).clamp(0.0, 1.0))
 }
 
+// What's left of this line once `gap` is cut out of it. A gap that isn't along it leaves it whole.
+pub fn Line.without(self, gap: Line) -> List<Line> {
+  (a, b) = (@fraction_beside(gap.from), @fraction_beside(gap.to))
+  is_along = @at(a).distance_to(gap.from) < 1.0 and @at(b).distance_to(gap.to) < 1.0
+  (start, end) = (min(a, b), max(a, b))
+  if not is_along or end <= 0.0 or start >= 1.0 { return [self] }
+
+  var pieces = List<Line>()
+  if start > 0.001 { pieces.push(Line { from: @from, to: @at(start) }) }
+  if end < 0.999 { pieces.push(Line { from: @at(end), to: @to }) }
+  pieces
+}
+
+// The lines that join each corner to the next, and the last to the first.
+pub fn edges(corners: [Vector]) -> List<Line> {
+  List.filled_by(corners.size, i => Line { from: corners[i], to: corners[(i + 1) % corners.size] })
+}
+
+pub data Area { left: F64, top: F64, right: F64, bottom: F64 }
+
+pub fn area(left: F64, top: F64, right: F64, bottom: F64) -> Area {
+  Area { left, top, right, bottom }
+}
+
+pub fn Area.width(self) -> F64 { @right - @left }
+pub fn Area.height(self) -> F64 { @bottom - @top }
+pub fn Area.middle(self) -> Vector { point((@left + @right) / 2.0, (@top + @bottom) / 2.0) }
+
+pub fn Area.has(self, place: Vector) -> Bool {
+  @left <= place.x <= @right and @top <= place.y <= @bottom
+}
+
+pub fn Area.inset(self, by: F64) -> Area { area(@left + by, @top + by, @right - by, @bottom - by) }
+
+pub fn Area.corners(self) -> List<Vector> {
+  [point(@left, @top), point(@right, @top), point(@right, @bottom), point(@left, @bottom)]
+}
+
+expect line(0, 0, 8, 0).without(line(4, 0, 2, 0)) == [line(0, 0, 2, 0), line(4, 0, 8, 0)]
+expect line(0, 0, 8, 0).without(line(4, 0, 12, 0)) == [line(0, 0, 4, 0)]
+expect line(0, 0, 8, 0).without(line(2, 5, 4, 5)) == [line(0, 0, 8, 0)]
+expect line(0, 0, 8, 0).without(line(9, 0, 12, 0)) == [line(0, 0, 8, 0)]
 expect line(0, 0, 10, 0).nearest_to(point(4, 3)) == point(4, 0)
 expect line(0, 0, 10, 0).nearest_to(point(14, 3)) == point(10, 0)
 expect point(1, 0).turned(0.5).y > 0.0 and point(1, 0).cross(point(0, 1)) > 0.0
