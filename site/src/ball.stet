@@ -1,0 +1,97 @@
+// How a ball is aimed, how it rolls, and how it rebounds from walls and doors.
+import ./door { Answer, Blow, Door, Lever, Speed, speed_per_point }
+import ./geometry { Line, Vector, point }
+
+pub const radius = 12.0
+pub const widest_angle = 70.0
+pub const least_power = 10
+
+// Walls and doors are lines with this much thickness on either side.
+const half_thickness = 3.0
+const wall_liveliness = 0.88
+
+// The carpet slows a ball by a steady amount, and by a share of its speed.
+const friction = 60.0
+const drag = 0.3
+
+// Zero is straight down the corridor, and a positive angle is to the bowler's right.
+pub type Degrees = F64 where -widest_angle <= it <= widest_angle
+
+// A ball that hit something square on as it left the hand would have its power as its impact.
+pub type Power = Int where least_power <= it <= 100
+
+pub data Aim { degrees: Degrees, power: Power }
+
+// The nearest aim that a bowler can take, to half a degree.
+pub fn Aim.nearest(degrees: F64, power: F64) -> Aim {
+  halves = (degrees.clamp(-widest_angle, widest_angle) * 2.0).round().to_int() else 0
+  Aim { degrees: F64(halves) / 2.0, power: power.round().to_int_clamped(least_power, 100) }
+}
+
+pub fn Aim.direction(self) -> Vector { point(1, 0).turned(@degrees.to_radians()) }
+
+pub data Ball { place: Vector, velocity: Vector = Vector {}, distance: F64 = 0.0 }
+
+pub fn Ball.bowled(place: Vector, aim: Aim) -> Ball {
+  Ball { place, velocity: aim.direction() * (F64(aim.power) * speed_per_point) }
+}
+
+pub fn Ball.speed(self) -> F64 { @velocity.length() }
+
+pub fn Ball.roll(edit self, seconds: F64) {
+  speed = max(@speed() - (friction + drag * @speed()) * seconds, 0.0)
+  @velocity = @velocity.with_length(speed)
+  @place += @velocity * seconds
+  @distance += speed * seconds
+}
+
+// If the ball overlaps something of this thickness at `spot`, moves it clear, and returns the
+// direction in which it was moved.
+fn Ball.clear_of(edit self, spot: Vector, thickness: F64) -> Vector? {
+  away = @place - spot
+  clearance = radius + thickness
+  if away.dot(away) >= clearance * clearance { return none }
+  normal = away.with_length(1.0)
+  @place = spot + normal * clearance
+  normal
+}
+
+// Rebounds from something round and fixed. Returns how fast the ball hit it, or 0 if it didn't.
+pub fn Ball.meet_post(edit self, spot: Vector, thickness: F64) -> F64 {
+  normal = @clear_of(spot, thickness) else return 0.0
+  closing = max(-@velocity.dot(normal), 0.0)
+  @velocity += normal * (closing * (1.0 + wall_liveliness))
+  closing
+}
+
+pub fn Ball.meet_wall(edit self, wall: Line) -> F64 {
+  @meet_post(wall.nearest_to(@place), half_thickness)
+}
+
+pub data Knock { place: Vector, impact: Int, answer: Answer }
+
+// Collides with one leaf of a door, if the two touch and are closing.
+pub fn Ball.meet_door(edit self, edit door: Door, leaf: Line) -> Knock? {
+  claim identical(door.fitting, old door.fitting) and door.angle == old door.angle
+  claim if door.is_latched { old door.is_latched }
+
+  // A ball that's on the wrong side of a shut door does nothing at all to it.
+  spec side = (old door.fitting).side_of(leaf, old @place)
+  claim if door.fitting.motion == :one_way and old door.is_shut() and side == :pull {
+    identical(door, old door)
+  }
+
+  struck_side = door.fitting.side_of(leaf, @place)
+  spot = leaf.nearest_to(@place)
+  normal = try @clear_of(spot, half_thickness)
+
+  // The leaf moves toward the ball when it shuts on its push side, or opens on its pull side.
+  lever = try Lever.of((spot - leaf.from).cross(normal).abs())
+  leaf_speed = lever * (if struck_side == :push { -door.spin } else { door.spin })
+  speed = try Speed.of(leaf_speed - @velocity.dot(normal))
+
+  blow = Blow { side: struck_side, lever, speed }
+  rebound = door.strike(blow)
+  @velocity += normal * rebound.kick
+  Knock { place: spot, impact: blow.impact(), answer: rebound.answer }
+}

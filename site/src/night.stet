@@ -1,0 +1,153 @@
+// One night's service on one floor: a ball at a time, until every order is delivered.
+import ./ball { Aim, Ball, Knock }
+import ./door { Door }
+import ./geometry { Line, Vector }
+import ./ledger { Bang, Ledger }
+import ./plan { Plan }
+
+// Time goes in fixed steps, so a shot comes out the same on every screen. A step is short enough
+// that a ball can't jump a wall.
+pub const step_seconds: F64 = 1.0 / 240.0
+pub const palm_radius = 20.0
+
+// A cord is geared, so the door that it pulls moves faster than the one that was hit.
+const cord_gearing = 3.5
+
+// A door whose tip is slower than this makes no bang.
+const softest_bang = 90.0
+const longest_reach = 380.0
+
+// While the doors settle, the ball is out of play. `room` is the one that took it in, if any.
+pub type Phase = ready | rolling | settling(room: Int?)
+
+// Doors and rooms are given by their positions in the plan.
+pub type Event =
+  | bump(speed: F64)
+  | knock(door: Int, knock: Knock)
+  | tug(door: Int)
+  | bang(Bang)
+  | arrival(room: Int)
+
+pub type Night {
+  pub readonly plan: Plan,
+  walls: List<Line>,
+  pub readonly doors: List<Door>,
+  pub readonly ledger: Ledger,
+  pub readonly ball: Ball,
+  pub readonly balls_bowled: Int = 0,
+  pub readonly phase: Phase = :ready,
+}
+
+pub fn Night.new(plan: Plan) -> Night {
+  Night {
+    plan,
+    walls: plan.walls(),
+    doors: plan.doors.map(fitting => Door(fitting)),
+    ledger: Ledger(plan.rooms),
+    ball: Ball { place: plan.start },
+  }
+}
+
+pub fn Night.can_bowl(self) -> Bool { @phase == :ready and not @ledger.is_complete() }
+pub fn Night.is_over(self) -> Bool { @phase == :ready and @ledger.is_complete() }
+
+// These are the same doors, and no latch that had given has caught again.
+spec fn keeps_latches(doors: [Door], earlier: [Door]) -> Bool {
+  doors.size == earlier.size and every i in 0..doors.size {
+    identical(doors[i].fitting, earlier[i].fitting)
+      and (earlier[i].is_latched or not doors[i].is_latched)
+  }
+}
+
+// Sends a ball off, unless one is in play or there's nothing left to deliver.
+pub fn Night.bowl(edit self, aim: Aim) {
+  // A new ball finds the doors and the ledger just as the last one left them.
+  claim identical(@doors, old @doors) and identical(@ledger, old @ledger)
+  claim @balls_bowled == old @balls_bowled + (if old @can_bowl() { 1 } else { 0 })
+
+  if not @can_bowl() { return }
+  @ball = Ball.bowled(@plan.start, aim)
+  @balls_bowled += 1
+  @phase = :rolling
+}
+
+// Moves everything on by one step, and adds what happened to `events`.
+pub fn Night.step(edit self, edit events: List<Event>) {
+  claim @ledger.follows(old @ledger) and keeps_latches(@doors, old @doors)
+  claim @balls_bowled == old @balls_bowled
+
+  // Nothing changes between shots.
+  claim if old @phase == :ready { identical(self, old self) }
+
+  if @phase == :ready { return }
+  @swing_doors(edit events)
+  match @phase {
+    :settling(room) => @settle(room)
+    else => @roll(edit events)
+  }
+}
+
+// Bowls a ball, and returns all that happens until the next can be bowled.
+pub fn Night.play(edit self, aim: Aim) -> List<Event> {
+  var events = List<Event>()
+  @bowl(aim)
+  while @phase != :ready { @step(edit events) }
+  events
+}
+
+fn Night.swing_doors(edit self, edit events: List<Event>) {
+  for edit door in @doors {
+    speed = door.swing(step_seconds)
+    if speed < softest_bang { continue }
+    bang = Bang { place: door.leaf(0).at(0.5), reach: min(20.0 + speed / 4.0, longest_reach) }
+    @ledger.hear(bang, @balls_bowled)
+    events.push(:bang(bang))
+  }
+}
+
+fn Night.roll(edit self, edit events: List<Event>) {
+  @ball.roll(step_seconds)
+  for index in 0..@doors.size { @meet_door(index, edit events) }
+
+  // The walls come last, so that a door can't squeeze the ball through one.
+  var bump = 0.0
+  for palm in @plan.palms { bump += @ball.meet_post(palm, palm_radius) }
+  for wall in @walls { bump += @ball.meet_wall(wall) }
+  if bump > 0.0 { events.push(:bump(bump)) }
+
+  if @ledger.entries.find_where(entry => entry.room.rug().has(@ball.place)) is some(room) {
+    @ledger.receive(room, @balls_bowled)
+    @phase = :settling(room)
+    events.push(:arrival(room))
+  } else if @ball.speed() < 5.0 {
+    @phase = :settling(none)
+  }
+}
+
+fn Night.meet_door(edit self, index: Size, edit events: List<Event>) {
+  for number in 0..@doors[index].leaf_count() {
+    leaf = @doors[index].leaf(number)
+    knock = @ball.meet_door(edit @doors[index], leaf) else continue
+    events.push(:knock(index, knock))
+    if knock.answer is :swung | :latch_gave { @pull_cord(index, edit events) }
+  }
+}
+
+fn Night.pull_cord(edit self, index: Size, edit events: List<Event>) {
+  linked = @doors[index].fitting.cord else return
+  spin = @doors[index].spin
+
+  // The cord goes slack when a one-way door is knocked toward shut.
+  pull = if @doors[index].fitting.motion == :one_way { spin } else { spin.abs() }
+  if @doors[linked].tug(pull * cord_gearing) { events.push(:tug(linked)) }
+}
+
+// A ball that has arrived glides to the guest. The next one is put out once all is still.
+fn Night.settle(edit self, room: Int?) {
+  target = room.map(index => @plan.rooms[index].spot()) else @ball.place
+  @ball.place += (target - @ball.place) * (4.0 * step_seconds)
+  if @ball.place.distance_to(target) < 1.0 and @doors.all(door => door.is_at_rest()) {
+    @ball = Ball { place: @plan.start }
+    @phase = :ready
+  }
+}

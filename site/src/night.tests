@@ -1,0 +1,93 @@
+import ./door { Answer, Fitting }
+import ./geometry { area, line, point }
+import ./plan { Room }
+
+const push_door = Fitting { doorway: line(400, 55, 400, 145), turn: :counterclockwise }
+const pull_door = Fitting { ..push_door, turn: :clockwise }
+
+// A straight corridor, with an order at its end and a sleeper in the room beside that.
+fn corridor(doors: [Fitting]) -> Night {
+  Night(Plan {
+    start: point(50, 100),
+    hall: area(0, 0, 400, 200).corners(),
+    rooms: [
+      Room { number: 1, guest: "Ada", order: :soup, area: area(400, 0, 600, 200) },
+      Room { number: 2, guest: "Bo", order: none, area: area(400, -200, 600, 0) },
+    ],
+    doors,
+  })
+}
+
+fn straight(power: Int) -> Aim { Aim { degrees: 0.0, power } }
+
+fn first_answer(events: [Event]) -> Answer? {
+  events
+    .filter_map(event => if event is :knock(_, knock) { some(knock.answer) } else { none })
+    .first()
+}
+
+test "a steady ball is delivered quietly, and ends the night" {
+  var night = corridor([push_door])
+  expect night.play(straight(55)).has(:arrival(0))
+  expect night.is_over() and night.ledger.woken() == 0 and night.doors[0].is_shut()
+  expect night.play(straight(55)).is_empty() and night.balls_bowled == 1
+}
+
+test "a hard ball bangs the door, and wakes the neighbor" {
+  var night = corridor([push_door])
+  _ = night.play(straight(100))
+  expect night.ledger.entries.map(entry => entry.status) == [:served(1), :woken(1)]
+}
+
+test "a weak ball is lost, and the next is put out" {
+  var night = corridor([push_door])
+  expect night.play(straight(10)).is_empty()
+  expect night.can_bowl() and night.ball.place == point(50, 100)
+}
+
+test "a second ball can't be bowled while one rolls" {
+  var night = corridor([push_door])
+  night.bowl(straight(20))
+  night.bowl(straight(90))
+  expect night.balls_bowled == 1 and night.ball.speed() == 180.0
+}
+
+test "no ball opens a pull door" (aim: Aim) {
+  var night = corridor([pull_door]), events = List<Event>()
+  night.bowl(aim)
+  while night.phase != :ready {
+    night.step(edit events)
+    expect night.doors[0].is_shut() and night.ball.place.x < 400.0
+  }
+}
+
+test "a latch holds through weak shots, and stays open once it has given" {
+  var night = corridor([Fitting { ..push_door, latch: 50, weight: 4.0 }])
+  for _ in 0..3 { expect first_answer(night.play(straight(60))) == :latch_held }
+  expect night.doors[0].is_latched
+
+  expect first_answer(night.play(straight(70))) == :latch_gave
+  expect night.can_bowl() and night.doors[0].angle == 1.6
+
+  // The way is clear now, even for a ball that's far too weak for the latch.
+  expect first_answer(night.play(straight(40))) is none
+  expect night.is_over()
+}
+
+test "a hit on a linked door swings the pull door open, and its spring shuts it again" {
+  linked = Fitting {
+    doorway: line(150, 55, 150, 145),
+    turn: :counterclockwise,
+    weight: 8.0,
+    cord: 0,
+  }
+
+  var night = corridor([pull_door, linked]), events = List<Event>(), widest = 0.0
+  night.bowl(straight(60))
+  while night.phase != :ready {
+    night.step(edit events)
+    widest = max(widest, night.doors[0].angle)
+  }
+
+  expect events.has(:tug(0)) and widest > 1.0 and night.doors[0].is_shut()
+}
