@@ -12,6 +12,8 @@
   --rule: #2b464b;
   --ivory: #f3e8d0;
   --brass: #d9ae5a;
+  --faint: #a3b8b8;
+  --ball: #5fe3dc;
 
   /* Each kind of door has a color. */
   --push: #d98b4a;

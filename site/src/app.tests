@@ -1,9 +1,51 @@
-import test_tabs { css, open_tab }
+import test_tabs { css, open_tab, wait }
+import ./playing { aim_shown, bowl, finish_shot, rooms, take_aim }
 
 with test_tabs
 
 test "the plan shows who has ordered, and who's asleep" {
   tab = open_tab("/")
-  expect tab.texts(css(".room.waiting .number")) == ["101", "102"]
-  expect tab.texts(css(".room.asleep .number")) == ["103", "104", "105"]
+  expect rooms(tab, "waiting") == ["101", "102"]
+  expect rooms(tab, "asleep") == ["103", "104", "105"]
+}
+
+test "a ball that reaches a rug serves that room" {
+  tab = open_tab("/")
+  bowl(tab, 0, 65)
+  expect rooms(tab, "served") == ["101"] and rooms(tab, "waiting") == ["102"]
+  expect rooms(tab, "woken").is_empty() and tab.texts(css(".stamp")) == ["SERVED"]
+}
+
+test "the sliders say which way the ball will go, and the dotted line goes that way" {
+  tab = open_tab("/")
+  take_aim(tab, -12.5, 30)
+  expect aim_shown(tab) == ["12.5° left", "30"]
+  take_aim(tab, 30, 50)
+  expect aim_shown(tab) == ["30.0° right", "50"]
+
+  // The handle is 300 from the ball at (90, 300).
+  expect tab.attribute(css(".handle"), "transform") == "translate(349.8,450)"
+}
+
+test "the ball follows the line that was forecast" {
+  tab = open_tab("/")
+  take_aim(tab, 14, 80)
+  forecast = tab.attribute(css(".forecast.edge"), "points") else ""
+  bowl(tab, 14, 80)
+  trail = tab.attribute(css(".trail"), "points") else ""
+  expect forecast.starts_with("90,300 ") and forecast.size > 500
+  expect trail.starts_with(forecast) and trail.size > forecast.size
+}
+
+test "a door is drawn open while the ball passes, and shut afterward" {
+  tab = open_tab("/")
+  shut = css(`.leaf[d="M720,255 L720,345"]`)
+  take_aim(tab, 0, 65)
+  tab.click("Bowl")
+  wait(1s)
+  expect tab.count(shut) == 1
+  wait(800ms)
+  expect tab.count(shut) == 0
+  finish_shot(tab)
+  expect tab.count(shut) == 1
 }

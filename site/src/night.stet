@@ -17,6 +17,9 @@ const cord_gearing = 3.5
 const softest_bang = 90.0
 const longest_reach = 380.0
 
+// The next ball waits at least this many seconds, so that the bowler sees where the last one ended.
+const shortest_pause = 0.9
+
 // While the doors settle, the ball is out of play. `room` is the one that took it in, if any.
 pub type Phase = ready | rolling | settling(room: Int?)
 
@@ -36,6 +39,7 @@ pub type Night {
   pub readonly ball: Ball,
   pub readonly balls_bowled: Int = 0,
   pub readonly phase: Phase = :ready,
+  pause: F64 = 0.0,
 }
 
 pub fn Night.new(plan: Plan) -> Night {
@@ -69,6 +73,7 @@ pub fn Night.bowl(edit self, aim: Aim) {
   @ball = Ball.bowled(@plan.start, aim)
   @balls_bowled += 1
   @phase = :rolling
+  @pause = shortest_pause
 }
 
 // Moves everything on by one step, and adds what happened to `events`.
@@ -146,7 +151,8 @@ fn Night.pull_cord(edit self, index: Size, edit events: List<Event>) {
 fn Night.settle(edit self, room: Int?) {
   target = room.map(index => @plan.rooms[index].spot()) else @ball.place
   @ball.place += (target - @ball.place) * (4.0 * step_seconds)
-  if @ball.place.distance_to(target) < 1.0 and @doors.all(door => door.is_at_rest()) {
+  @pause -= step_seconds
+  if @pause <= 0.0 and @doors.all(door => door.is_at_rest()) {
     @ball = Ball { place: @plan.start }
     @phase = :ready
   }

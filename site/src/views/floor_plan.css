@@ -1,2 +1,10 @@
-.stage { position: relative; aspect-ratio: 960 / 600; user-select: none }
-.stage > svg { display: block; width: 100% }
+.stage { position: relative; aspect-ratio: 960 / 600; user-select: none; touch-action: none }
+.stage.ready { cursor: crosshair }
+.stage > svg { display: block; width: 100%; pointer-events: none }
+
+/* On a tall screen the plan stands on end, and its words and furniture turn back to stay upright. */
+@media (orientation: portrait) and (max-width: 60rem) {
+  .stage { aspect-ratio: 600 / 960 }
+  .stage > svg { position: absolute; top: 50%; left: 50%; width: 160%; max-width: none; translate: -50% -50%; rotate: -90deg }
+  .stage :global(.upright) { rotate: 90deg }
+}

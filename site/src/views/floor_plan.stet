@@ -1,21 +1,33 @@
 // The whole floor, in layers from the carpet up.
+import ../gesture
 import ../plan
 import ../session
 import ./doors { Leaves, Sweep }
 import ./rooms { GuestRoom }
 import ./scenery { Carpet, Walls }
+import ./shot { AimGuide, BowlingBall, Trail }
 
 pub view FloorPlan() {
   live layout = session.floor.plan
   live entries = session.night.ledger.entries
 
-  <div class="stage">
+  <div
+    class="stage"
+    class.ready={session.can_bowl}
+    on.pointerdown={gesture.press(event)}
+    on.pointermove={gesture.follow(event)}
+    on.pointerup={gesture.release(event)}
+    on.pointercancel={gesture.call_off()}
+  >
     <svg viewBox="0 0 {plan.width} {plan.height}" role="img" aria-label="Floor plan">
       <Carpet plan={@layout}/>
       for entry in @entries key entry.room.number { <GuestRoom entry={entry}/> }
       for i, fitting in @layout.doors key i { <Sweep fitting={fitting}/> }
+      <Trail/>
       <Walls plan={@layout}/>
       for i, door in session.night.doors key i { <Leaves door={door}/> }
+      if session.can_bowl { <AimGuide/> }
+      <BowlingBall ball={session.night.ball} is_spent={session.night.phase is :settling(_)}/>
     </svg>
   </div>
 }

@@ -1,6 +1,7 @@
 // The parts of a floor that never move. Their colors are in scenery.css.
 import ../ball
 import ../geometry { Vector }
+import ../gesture
 import ../plan { Plan }
 import ./svg
 
@@ -19,7 +20,7 @@ pub view Carpet(plan: Plan) {
   <polygon fill="url(#fans)" points={svg.points(plan.hall)}/>
   for i, closet in plan.closets key i { <polygon fill="url(#tiles)" points={svg.points(closet)}/> }
   <g transform={svg.translate(plan.start)}>
-    <circle class="mat" r="34"/>
+    <circle class="mat" r={gesture.mat_radius}/>
     <circle class="mat-trim" r={ball.radius + 15.0}/>
   </g>
 }

@@ -1,0 +1,36 @@
+// What the bowler can see of a shot before taking it.
+import ./ball { Aim, Knock }
+import ./geometry { Vector }
+import ./night { Event, Night }
+
+// The rest of the shot is left to the bowler's judgment.
+const sight_past_contact = 170.0
+
+// `latch_knock` is the blow that a latch will take, if that's the first thing the ball meets.
+pub data Forecast { path: List<Vector> = [], latch_knock: Knock? = none }
+
+// This plays the shot on a copy of the night, so it can't disagree with the real one.
+pub fn forecast(take night: Night, aim: Aim) -> Forecast {
+  if not night.can_bowl() { return Forecast {} }
+  var path: List<Vector> = [night.ball.place]
+  var events = List<Event>(), sight = F64.infinity()
+  night.bowl(aim)
+  while night.phase == :rolling and night.ball.distance < sight {
+    night.step(edit events)
+    if not events.is_empty() { sight = min(sight, night.ball.distance + sight_past_contact) }
+    extend_path(edit path, night.ball.place)
+  }
+
+  Forecast { path, latch_knock: latch_knock(events) }
+}
+
+fn latch_knock(events: [Event]) -> Knock? {
+  :knock(_, knock) = (try events.first()) else return none
+  if knock.answer is :latch_held | :latch_gave { knock } else { none }
+}
+
+// Adds a place to a ball's path, once it's far enough from the last to be worth drawing.
+pub fn extend_path(edit path: List<Vector>, place: Vector) {
+  if path.last() is some(last) and last.distance_to(place) < 4.0 { return }
+  path.push(place)
+}

@@ -1,0 +1,60 @@
+import test_tabs { BrowserTab, css, open_tab, wait }
+import ./playing { aim_shown, is_rolling }
+
+with test_tabs
+
+// Points at a place on the plan, whatever size it's drawn at.
+fn point_at(tab: BrowserTab, x: F64, y: F64) {
+  scale = tab.bounding_box(css(".stage")).width / 960.0
+  tab.point_at(css(".stage"), x * scale, y * scale)
+}
+
+fn start_drag() -> BrowserTab {
+  tab = open_tab("/")
+  point_at(tab, 300, 300)
+  tab.pointer_down()
+  point_at(tab, 330, 60)
+  expect aim_shown(tab) == ["45.0° left", "57"] and not is_rolling(tab)
+  tab
+}
+
+test "a drag aims, and letting go bowls" {
+  tab = start_drag()
+  tab.pointer_up()
+  expect is_rolling(tab)
+
+  // A press while the ball rolls is no part of the next shot.
+  point_at(tab, 600, 300)
+  tab.pointer_down()
+  wait(8s)
+  tab.pointer_up()
+  expect aim_shown(tab) == ["45.0° left", "57"] and not is_rolling(tab)
+}
+
+test "dragging back to the ball calls the shot off, and puts the aim back" {
+  tab = start_drag()
+  point_at(tab, 100, 305)
+  tab.pointer_up()
+  expect aim_shown(tab) == ["straight", "40"] and not is_rolling(tab)
+}
+
+test "on a phone the plan stands on end, and a finger aims up it" {
+  tab = open_tab("/")
+  tab.resize(390, 800)
+  scale = tab.bounding_box(css(".stage")).width / 600.0
+  tab.finger_down(css(".stage"), 540.0 * scale, 630.0 * scale)
+  expect aim_shown(tab) == ["45.0° right", "57"]
+  tab.finger_up()
+  expect is_rolling(tab)
+}
+
+test "a second finger neither aims nor bowls, and a touch that's interrupted bowls nothing" {
+  tab = open_tab("/")
+  scale = tab.bounding_box(css(".stage")).width / 960.0
+  tab.finger_down(css(".stage"), 330.0 * scale, 60.0 * scale)
+  tab.finger_down(css(".stage"), 600.0 * scale, 300.0 * scale, finger: 2)
+  tab.finger_up(finger: 2)
+  expect aim_shown(tab) == ["45.0° left", "57"] and not is_rolling(tab)
+  tab.cancel_touch()
+  expect aim_shown(tab) == ["straight", "40"] and not is_rolling(tab)
+}
