@@ -1,6 +1,6 @@
 // How a ball is aimed, how it rolls, and how it rebounds from walls and doors.
 import ./door { Answer, Blow, Door, Lever, Speed, speed_per_point }
-import ./geometry { Line, Vector, point }
+import ./geometry { Area, Line, Vector, point }
 
 pub const radius = 12.0
 pub const widest_angle = 70.0
@@ -37,6 +37,7 @@ pub fn Ball.bowled(place: Vector, aim: Aim) -> Ball {
 }
 
 pub fn Ball.speed(self) -> F64 { @velocity.length() }
+pub fn Ball.touches(self, area: Area) -> Bool { area.inset(-radius).has(@place) }
 
 pub fn Ball.roll(edit self, seconds: F64) {
   speed = max(@speed() - (friction + drag * @speed()) * seconds, 0.0)

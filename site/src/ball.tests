@@ -36,7 +36,7 @@ test "a fast ball that glances off a latch has too little impact, where a square
 }
 
 test "a collision with a door never makes energy" (x: i8, y: i8, along: u8, is_behind: Bool) {
-  var door = Door(Fitting { ..latched, latch: none, motion: :two_way })
+  var door = Door(Fitting { ..latched, latch: none, motion: :two_way, weight: 0.5 })
   var ball = Ball {
     place: point(if is_behind { 9.0 } else { -9.0 }, F64(along) / 2.5),
     velocity: point(F64(x), F64(y)) * 5.0,

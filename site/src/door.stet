@@ -7,7 +7,7 @@ import ./geometry { Line, Vector }
 pub const speed_per_point = 9.0
 
 // The share of its closing speed that a ball keeps when it rebounds from a door.
-const liveliness = 0.75
+const liveliness = 0.85
 const stop_liveliness = 0.3
 
 // A spring pulls toward an angle this far past where the door can go, so that it gets there.
@@ -26,9 +26,9 @@ pub data Fitting {
   motion: Motion = :one_way,
   // A revolving door has no stop. For one of those, this is half the angle between two wings.
   stop: Stop = 1.6,
-  weight: Weight = 0.5,
-  spring: F64 = 5.0,
-  damping: F64 = 3.0,
+  weight: Weight = 0.12,
+  spring: F64 = 7.0,
+  damping: F64 = 5.0,
   // The least impact that makes the latch give.
   latch: Int? = none,
   // The position, among its floor's doors, of the one that this door's cord pulls open.

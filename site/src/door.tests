@@ -52,7 +52,7 @@ test "a heavy door turns the ball back, and a light one lets it on" {
 
 test "from the wrong side, a door is as good as a wall" {
   var door = Door(plain)
-  expect door.strike(blow(:pull, 800.0)) == Rebound { answer: :wrong_side, kick: 1400.0 }
+  expect door.strike(blow(:pull, 800.0)) == Rebound { answer: :wrong_side, kick: 1480.0 }
   expect play_out(edit door) == (0.0, 0)
 }
 

@@ -10,8 +10,10 @@ import ./plan { Plan }
 pub const step_seconds: F64 = 1.0 / 240.0
 pub const palm_radius = 20.0
 
-// A cord is geared, so the door that it pulls moves faster than the one that was hit.
-const cord_gearing = 3.5
+// A cord is geared, so the door that it pulls moves faster than the one that was hit, up to a
+// speed at which the cord slips.
+const cord_gearing = 30.0
+const fastest_tug = 11.0
 
 // A door whose tip is slower than this makes no bang.
 const softest_bang = 90.0
@@ -120,7 +122,7 @@ fn Night.roll(edit self, edit events: List<Event>) {
   for wall in @walls { bump += @ball.meet_wall(wall) }
   if bump > 0.0 { events.push(:bump(bump)) }
 
-  if @ledger.entries.find_where(entry => entry.room.rug().has(@ball.place)) is some(room) {
+  if @ledger.entries.find_where(entry => @ball.touches(entry.room.rug())) is some(room) {
     @ledger.receive(room, @balls_bowled)
     @phase = :settling(room)
     events.push(:arrival(room))
@@ -144,7 +146,7 @@ fn Night.pull_cord(edit self, index: Size, edit events: List<Event>) {
 
   // The cord goes slack when a one-way door is knocked toward shut.
   pull = if @doors[index].fitting.motion == :one_way { spin } else { spin.abs() }
-  if @doors[linked].tug(pull * cord_gearing) { events.push(:tug(linked)) }
+  if @doors[linked].tug(min(pull * cord_gearing, fastest_tug)) { events.push(:tug(linked)) }
 }
 
 // A ball that has arrived glides to the guest. The next one is put out once all is still.
