@@ -14,9 +14,14 @@
   --brass: #d9ae5a;
   --faint: #a3b8b8;
   --ball: #5fe3dc;
-
-  /* Each kind of door has a color. */
-  --push: #d98b4a;
 }
 
-body { background: radial-gradient(120% 90% at 40% 30%, #15323a, var(--night)) fixed; color: var(--ivory) }
+/* Each kind of door has a color. */
+.kind-push { --paint: #d98b4a }
+.kind-swing { --paint: #6db8f5 }
+.kind-latched { --paint: #f5d04f }
+.kind-pull { --paint: #ff86b8 }
+.kind-linked { --paint: #b892f5 }
+.kind-revolving { --paint: #7fe6a8 }
+
+body { min-height: 100dvh; background: radial-gradient(120% 90% at 40% 30%, #15323a, var(--night)) fixed; color: var(--ivory) }

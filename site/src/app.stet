@@ -1,10 +1,27 @@
+import widgets/tabs
+import ./session
 import ./views/controls { Controls }
 import ./views/floor_plan { FloorPlan }
+import ./views/lift { Lift }
 
 view Page() {
   <main>
-    <h1>"Push, Pull & Revolve"</h1>
-    <FloorPlan/>
-    <Controls/>
+    <header>
+      <hgroup>
+        <h1>"Push, Pull " <i>"&"</i> " Revolve"</h1>
+        <p>"Room service by bowling ball"</p>
+      </hgroup>
+      <Lift/>
+    </header>
+    <tabs.Panel id="floors" class="floor">
+      <div class="briefing">
+        <h2><small>"Floor {session.level + 1}"</small> " {session.floor.title}"</h2>
+        <p>{session.floor.tip}</p>
+      </div>
+      <div class="lane">
+        <FloorPlan/>
+        <Controls/>
+      </div>
+    </tabs.Panel>
   </main>
 }

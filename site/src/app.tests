@@ -1,5 +1,5 @@
 import test_tabs { css, open_tab, wait }
-import ./playing { aim_shown, bowl, finish_shot, rooms, take_aim }
+import ./playing { aim_shown, bowl, finish_shot, go_to, rooms, take_aim }
 
 with test_tabs
 
@@ -48,4 +48,41 @@ test "a door is drawn open while the ball passes, and shut afterward" {
   expect tab.count(shut) == 0
   finish_shot(tab)
   expect tab.count(shut) == 1
+}
+
+test "a latch shows its strength until it gives, and stays given for the next ball" {
+  tab = open_tab("/")
+  go_to(tab, 3)
+  expect tab.texts(css(".latch text")) == ["60", "45"]
+  bowl(tab, 0, 60)
+  expect tab.texts(css(".latch text")) == ["60", "45"]
+  bowl(tab, 0, 85)
+  expect tab.texts(css(".latch text")) == ["45"]
+  bowl(tab, 0, 60)
+  expect rooms(tab, "served") == ["301"]
+}
+
+test "each door is drawn as its kind, and a cord goes taut when its door is hit" {
+  tab = open_tab("/")
+  go_to(tab, 8)
+  kinds = ["push", "latched", "pull", "linked", "revolving"]
+  expect kinds.map(kind => tab.count(css(".door.kind-{kind}"))) == [2, 1, 2, 1, 1]
+  expect tab.count(css(".cord")) == 2 and tab.count(css(".cord.taut")) == 0
+  take_aim(tab, -9, 75)
+  tab.click("Bowl")
+  wait(1400ms)
+  expect tab.count(css(".cord.taut")) == 1
+}
+
+test "a floor that's left, even in the middle of a shot, goes on where it was" {
+  tab = open_tab("/")
+  take_aim(tab, 0, 65)
+  tab.click("Bowl")
+  wait(500ms)
+  go_to(tab, 2)
+  wait(5s)
+  expect tab.texts(css("h2")) == ["Floor 2 Swing"] and rooms(tab, "waiting") == ["201", "202"]
+  go_to(tab, 1)
+  finish_shot(tab)
+  expect rooms(tab, "served") == ["101"]
 }

@@ -20,7 +20,7 @@ pub fn pull_door(doorway: Line, turn: Turn) -> Fitting {
 
 // This is heavy enough that a ball rebounds from it. `opens` is a position among the floor's doors.
 pub fn linked_door(doorway: Line, turn: Turn, opens: Int) -> Fitting {
-  Fitting { doorway, turn, stop: 0.6, weight: 20.0, cord: opens }
+  Fitting { doorway, turn, stop: 0.15, weight: 20.0, spring: 2.5, damping: 1.2, cord: opens }
 }
 
 pub fn revolving_door(middle: Vector, radius: F64) -> Fitting {

@@ -77,3 +77,16 @@ test "nor does the hardest shot at any angle" {
     watch_shot(edit night, shot(F64(degrees), 100))
   }
 }
+
+test "no door can swing through a wall" {
+  plan = floors[each(0..8)].plan
+  for fitting in plan.doors {
+    for tenth in 1..=10 {
+      for angle in [fitting.stop, fitting.back_stop()] {
+        leaf = fitting.leaf_at(angle * F64(tenth) / 10.0)
+        past_hinge = Line { from: leaf.at(0.05), to: leaf.at(0.999) }
+        expect not plan.walls().any(wall => crosses(wall, past_hinge))
+      }
+    }
+  }
+}

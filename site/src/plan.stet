@@ -51,3 +51,15 @@ pub fn Plan.walls(self) -> List<Line> {
 
   walls
 }
+
+pub type DoorKind = push | swing | latched | pull | linked | revolving
+
+// A pull door is a one-way door like any other. It gets its name from the cord that leads to it.
+pub fn Plan.kind_of(self, door: Int) -> DoorKind {
+  fitting = @doors[door]
+  if fitting.motion == :revolving { return :revolving }
+  if fitting.motion == :two_way { return :swing }
+  if fitting.latch is not none { return :latched }
+  if fitting.cord is not none { return :linked }
+  if @doors.any(other => other.cord == door) { :pull } else { :push }
+}

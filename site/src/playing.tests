@@ -24,3 +24,5 @@ pub fn bowl(tab: BrowserTab, degrees: F64, power: Int) {
 
 // The numbers of the rooms that the plan shows in this state.
 pub fn rooms(tab: BrowserTab, state: Str) -> List<Text> { tab.texts(css(".room.{state} .number")) }
+
+pub fn go_to(tab: BrowserTab, floor: Int) { tab.click(css(".lamp", text: "{floor}")) }

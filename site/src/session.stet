@@ -15,7 +15,19 @@ pub var aim = first_aim
 // The path of the latest ball stays on the plan, to aim the next one by.
 pub var trail: List<Vector> = []
 
+// A floor that the bowler leaves is just as it was when they come back.
+var parked = Map<Int, Night>()
+
 pub live can_bowl = @night.can_bowl()
+
+pub fn go_to(wanted: Int) {
+  if wanted == @level { return }
+  @parked[@level] = @night
+  @level = wanted
+  @night = @parked.swap_remove(wanted) else Night(floors[wanted].plan)
+  @aim = first_aim
+  @trail = []
+}
 
 pub fn set_aim(wanted: Aim) { @aim = wanted }
 

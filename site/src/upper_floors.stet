@@ -8,7 +8,7 @@ import ./plan { Plan }
 pub fn revolve() -> Floor {
   Floor {
     title: "Revolve",
-    tip: "A revolving door turns either way. Aim off center, since a ball that hits the hub comes straight back.",
+    tip: "A revolving door turns either way. Aim off center, since a ball that hits the hub comes back to you.",
     route: [shot(8.5, 75), shot(-11, 80)],
     plan: Plan {
       start: point(90, 300),
@@ -85,7 +85,7 @@ pub fn relay() -> Floor {
         pull_door(line(335, 200, 455, 200), :clockwise),
         linked_door(line(325, 555, 455, 425), :clockwise, opens: 0),
         pull_door(line(760, 160, 760, 40), :counterclockwise),
-        linked_door(line(310, 170, 440, 40), :counterclockwise, opens: 2),
+        linked_door(line(310, 170, 432, 48), :counterclockwise, opens: 2),
         push_door(line(495, 200, 575, 200), :clockwise),
         push_door(line(65, 410, 145, 410), :counterclockwise),
       ],
@@ -97,7 +97,7 @@ pub fn penthouse() -> Floor {
   Floor {
     title: "Penthouse",
     tip: "Three suites, a latch and two cords. Follow them, since even the revolving door has one.",
-    route: [shot(-50, 80), shot(-52, 50), shot(-10.5, 75), shot(14.5, 75)],
+    route: [shot(-50, 80), shot(-52, 50), shot(-9, 75), shot(14.5, 72)],
     plan: Plan {
       start: point(90, 300),
       hall: corners([(30, 170), (600, 170), (720, 290), (720, 430), (30, 430)]),
@@ -110,10 +110,10 @@ pub fn penthouse() -> Floor {
         asleep(805, "The Maestro", area(390, 15, 650, 170)),
       ],
       doors: [
-        pull_door(line(720, 420, 720, 300), :counterclockwise),
+        pull_door(line(720, 305, 720, 422), :clockwise),
         Fitting { ..revolving_door(point(430, 340), 70), cord: 0 },
         pull_door(line(675, 430, 555, 430), :clockwise),
-        linked_door(line(714, 284, 606, 176), :clockwise, opens: 2),
+        linked_door(line(714, 284, 616, 186), :clockwise, opens: 2),
         latched_door(line(130, 170, 240, 170), :counterclockwise, 50),
         push_door(line(245, 430, 325, 430), :clockwise),
         push_door(line(405, 170, 485, 170), :counterclockwise),

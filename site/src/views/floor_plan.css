@@ -4,7 +4,7 @@
 
 /* On a tall screen the plan stands on end, and its words and furniture turn back to stay upright. */
 @media (orientation: portrait) and (max-width: 60rem) {
-  .stage { aspect-ratio: 600 / 960 }
+  .stage { aspect-ratio: 600 / 960; width: min(100%, max((100dvh - 19rem) / 1.6, 17rem)); margin-inline: auto }
   .stage > svg { position: absolute; top: 50%; left: 50%; width: 160%; max-width: none; translate: -50% -50%; rotate: -90deg }
   .stage :global(.upright) { rotate: 90deg }
 }

@@ -2,7 +2,7 @@
 import ../gesture
 import ../plan
 import ../session
-import ./doors { Leaves, Sweep }
+import ./doors { Cord, Leaves, Sweep }
 import ./rooms { GuestRoom }
 import ./scenery { Carpet, Walls }
 import ./shot { AimGuide, BowlingBall, Trail }
@@ -19,13 +19,23 @@ pub view FloorPlan() {
     on.pointerup={gesture.release(event)}
     on.pointercancel={gesture.call_off()}
   >
-    <svg viewBox="0 0 {plan.width} {plan.height}" role="img" aria-label="Floor plan">
+    <svg
+      viewBox="0 0 {plan.width} {plan.height}"
+      role="img"
+      aria-label="Floor plan"
+      key={session.level}
+    >
       <Carpet plan={@layout}/>
       for entry in @entries key entry.room.number { <GuestRoom entry={entry}/> }
-      for i, fitting in @layout.doors key i { <Sweep fitting={fitting}/> }
+      for i, fitting in @layout.doors key i { <Sweep fitting={fitting} kind={@layout.kind_of(i)}/> }
       <Trail/>
       <Walls plan={@layout}/>
-      for i, door in session.night.doors key i { <Leaves door={door}/> }
+      for i, door in session.night.doors key i {
+        if door.fitting.cord is some(linked) {
+          <Cord from={door} to={session.night.doors[linked]}/>
+        }
+      }
+      for i, door in session.night.doors key i { <Leaves door={door} kind={@layout.kind_of(i)}/> }
       if session.can_bowl { <AimGuide/> }
       <BowlingBall ball={session.night.ball} is_spent={session.night.phase is :settling(_)}/>
     </svg>

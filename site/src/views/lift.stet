@@ -1,0 +1,20 @@
+// The lift's buttons, which choose a floor.
+import widgets/tabs
+import ../floors { floors }
+import ../session
+
+pub view Lift() {
+  <tabs.Tabs
+    id="floors"
+    class="lift"
+    aria-label="Floors"
+    items={List.filled_by(floors.size, level => level)}
+    selected={session.level}
+    on.select={session.go_to(value)}
+  >
+    view label(level) {
+      <span class="lamp">"{level + 1}"</span>
+      <span class="sr-only">{floors[level].title}</span>
+    }
+  </tabs.Tabs>
+}
