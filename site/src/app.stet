@@ -1,6 +1,7 @@
 import widgets/tabs
 import ./session
 import ./views/controls { Controls }
+import ./views/desk { Desk }
 import ./views/floor_plan { FloorPlan }
 import ./views/lift { Lift }
 
@@ -22,6 +23,7 @@ view Page() {
         <FloorPlan/>
         <Controls/>
       </div>
+      <Desk/>
     </tabs.Panel>
   </main>
 }

@@ -1,5 +1,5 @@
 import test_tabs { css, open_tab, wait }
-import ./playing { aim_shown, bowl, finish_shot, go_to, rooms, take_aim }
+import ./playing { aim_shown, bowl, finish_shot, go_to, remark, rooms, score, take_aim }
 
 with test_tabs
 
@@ -85,4 +85,47 @@ test "a floor that's left, even in the middle of a shot, goes on where it was" {
   go_to(tab, 1)
   finish_shot(tab)
   expect rooms(tab, "served") == ["101"]
+}
+
+test "the ledger counts a guest once, though the door bangs on three balls" {
+  tab = open_tab("/")
+  expect score(tab) == ["0 of 2", "0 par 2", "0"]
+  bowl(tab, 0, 20)
+  bowl(tab, -1, 80)
+  expect remark(tab) == "Mme Duval thanks you for a croissant. The Colonel woke up."
+  for _ in 0..2 {
+    bowl(tab, -1, 80)
+    expect tab.count(css(".bang")) >= 1
+  }
+
+  expect score(tab) == ["1 of 2", "4 par 2", "1"] and rooms(tab, "woken") == ["103"]
+  expect tab.texts(css("aside .who"))[..3] == ["101 Mme Duval", "102 Mr Okafor", "103 The Colonel"]
+  expect tab.texts(css("aside .state"))
+    == ["served, ball 2", "waiting", "woken, ball 2", "asleep", "asleep"]
+}
+
+test "the ring of a bang takes in the guest whom it woke, and not one who slept on" {
+  tab = open_tab("/")
+  bowl(tab, -1, 80)
+
+  // The open door's middle is at (765, 254), which is 234 from one bed and 300 from the other.
+  reach =
+    tab.attribute(css("g:has(> .bang):not(g:has(> .bang) ~ *) > .bang"), "r")?.to_float() else 0.0
+  expect 234.0 < reach < 300.0
+}
+
+test "the impact that's promised is the impact that the latch gets" {
+  tab = open_tab("/")
+  go_to(tab, 3)
+  take_aim(tab, 0, 60)
+  expect tab.texts(css(".guide .callout")) == ["Impact 44"]
+  bowl(tab, 0, 60)
+  expect tab.texts(css(".callout.fleeting")) == ["Held at 44"]
+}
+
+test "Bowl that's pressed twice sends one ball" {
+  tab = open_tab("/")
+  tab.double_click("Bowl")
+  finish_shot(tab)
+  expect score(tab)[1] == "1 par 2"
 }

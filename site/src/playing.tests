@@ -26,3 +26,8 @@ pub fn bowl(tab: BrowserTab, degrees: F64, power: Int) {
 pub fn rooms(tab: BrowserTab, state: Str) -> List<Text> { tab.texts(css(".room.{state} .number")) }
 
 pub fn go_to(tab: BrowserTab, floor: Int) { tab.click(css(".lamp", text: "{floor}")) }
+
+// Served, balls and woken.
+pub fn score(tab: BrowserTab) -> List<Text> { tab.texts(css("aside dd")) }
+
+pub fn remark(tab: BrowserTab) -> Text { tab.texts(css(".remark")).join("") }

@@ -4,6 +4,7 @@ import ./floors { floors }
 import ./forecast { extend_path }
 import ./geometry { Vector }
 import ./night { Event, Night, step_seconds }
+import ./remarks
 
 const first_aim = Aim { degrees: 0.0, power: 40 }
 
@@ -15,16 +16,31 @@ pub var aim = first_aim
 // The path of the latest ball stays on the plan, to aim the next one by.
 pub var trail: List<Vector> = []
 
+// What has happened since the latest ball was bowled.
+pub var events: List<Event> = []
+
+data Visit { night: Night, events: List<Event> = [] }
+
 // A floor that the bowler leaves is just as it was when they come back.
-var parked = Map<Int, Night>()
+var parked = Map<Int, Visit>()
 
 pub live can_bowl = @night.can_bowl()
 
+pub live remark = if @night.phase == :rolling {
+  "The ball is on its way…"
+} else if @night.balls_bowled == 0 {
+  "Press on the plan and drag to aim. Further is harder. Let go to bowl."
+} else {
+  remarks.remark(@night, @events)
+}
+
 pub fn go_to(wanted: Int) {
   if wanted == @level { return }
-  @parked[@level] = @night
+  @parked[@level] = Visit { night: @night, events: @events }
   @level = wanted
-  @night = @parked.swap_remove(wanted) else Night(floors[wanted].plan)
+  visit = @parked.swap_remove(wanted) else Visit { night: Night(floors[wanted].plan) }
+  @night = visit.night
+  @events = visit.events
   @aim = first_aim
   @trail = []
 }
@@ -34,6 +50,7 @@ pub fn set_aim(wanted: Aim) { @aim = wanted }
 pub fn bowl() {
   if not @can_bowl { return }
   @trail = [@night.ball.place]
+  @events = []
   @night.bowl(@aim)
 }
 
@@ -59,9 +76,11 @@ fn pace() -> F64 {
 }
 
 fn advance(steps: Int) {
-  var events = List<Event>()
+  var news = List<Event>()
   for _ in 0..steps {
-    @night.step(edit events)
+    @night.step(edit news)
     if @night.phase == :rolling { extend_path(edit @trail, @night.ball.place) }
   }
+
+  @events.append(news)
 }

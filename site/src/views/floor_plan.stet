@@ -3,6 +3,7 @@ import ../gesture
 import ../plan
 import ../session
 import ./doors { Cord, Leaves, Sweep }
+import ./marks { Marks }
 import ./rooms { GuestRoom }
 import ./scenery { Carpet, Walls }
 import ./shot { AimGuide, BowlingBall, Trail }
@@ -36,6 +37,7 @@ pub view FloorPlan() {
         }
       }
       for i, door in session.night.doors key i { <Leaves door={door} kind={@layout.kind_of(i)}/> }
+      <Marks events={session.events}/>
       if session.can_bowl { <AimGuide/> }
       <BowlingBall ball={session.night.ball} is_spent={session.night.phase is :settling(_)}/>
     </svg>

@@ -3,6 +3,7 @@ import ../ball { Ball, radius }
 import ../forecast { forecast }
 import ../gesture
 import ../session
+import ./marks { Callout }
 import ./svg
 
 pub view Trail() {
@@ -28,6 +29,9 @@ pub view AimGuide() {
       <circle r="16"/>
       <text class="upright" y="5">"{session.aim.power}"</text>
     </g>
+    if @ahead.latch_knock is some(knock) {
+      <Callout place={knock.place} words="Impact {knock.impact}"/>
+    }
   </g>
 }
 

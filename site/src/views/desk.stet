@@ -1,0 +1,48 @@
+// The porter's desk, with the score and the ledger.
+import icons { Icon }
+import ../ledger { Entry, Status }
+import ../session
+import ./rooms { dish_icon, status_class }
+
+pub view Desk() {
+  live ledger = session.night.ledger
+
+  <aside aria-label="Ledger">
+    <p class="remark" role="status">{session.remark}</p>
+    <dl>
+      <div>
+        <dt>"Served"</dt><dd>"{@ledger.served()}" <small>" of {@ledger.orders()}"</small></dd>
+      </div>
+      <div>
+        <dt>"Balls"</dt>
+        <dd>"{session.night.balls_bowled}" <small>" par {session.floor.par()}"</small></dd>
+      </div>
+      <div class.disturbed={@ledger.woken() > 0}><dt>"Woken"</dt><dd>"{@ledger.woken()}"</dd></div>
+    </dl>
+    <ul>
+      for entry in @ledger.entries key entry.room.number { <Line entry={entry}/> }
+    </ul>
+  </aside>
+}
+
+view Line(entry: Entry) {
+  <li class={status_class(entry.status)}>
+    <Icon name={icon_for(entry)}/>
+    <span class="who"><b>"{entry.room.number}"</b> " {entry.room.guest}"</span>
+    <span class="state">{describe(entry.status)}</span>
+  </li>
+}
+
+fn icon_for(entry: Entry) -> icons.Drawing {
+  if entry.room.order is some(dish) { return dish_icon(dish) }
+  if entry.status == :asleep { icons.moon } else { icons.angry }
+}
+
+fn describe(status: Status) -> Text {
+  match status {
+    :waiting => "waiting"
+    :served(ball) => "served, ball {ball}"
+    :asleep => "asleep"
+    :woken(ball) => "woken, ball {ball}"
+  }
+}

@@ -1,0 +1,38 @@
+// The marks that a shot leaves on the plan, each of which appears as it happens.
+import ../ball { Knock }
+import ../geometry { Vector }
+import ../ledger { Bang }
+import ../night { Event }
+import ./svg
+
+pub view Marks(events: List<Event>) {
+  for i, event in events key i {
+    match event {
+      :bang(bang) => <Ring bang={bang}/>
+      :knock(_, knock) => if caption(knock) is some(words) {
+        <Callout place={knock.place} words={words} is_fleeting={true}/>
+      }
+      else => {}
+    }
+  }
+}
+
+// The ring stays, to show who was in earshot.
+view Ring(bang: Bang) {
+  <g transform={svg.translate(bang.place)}><circle class="bang" r={bang.reach.round_to(1)}/></g>
+}
+
+fn caption(knock: Knock) -> Text? {
+  match knock.answer {
+    :latch_gave => "Gave at {knock.impact}!"
+    :latch_held if knock.impact > 0 => "Held at {knock.impact}"
+    :wrong_side if knock.impact > 0 => "Wrong side"
+    else => none
+  }
+}
+
+pub view Callout(place: Vector, words: Str, is_fleeting: Bool = false) {
+  <g transform={svg.translate(place)}>
+    <g class="upright"><text class="callout" class.fleeting={is_fleeting} y="-26">{words}</text></g>
+  </g>
+}
