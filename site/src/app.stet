@@ -1,4 +1,6 @@
+import widgets/shortcuts
 import widgets/tabs
+import ./commands
 import ./session
 import ./views/controls { Controls }
 import ./views/desk { Desk }
@@ -6,7 +8,9 @@ import ./views/floor_plan { FloorPlan }
 import ./views/lift { Lift }
 
 view Page() {
-  <main>
+  var listener = shortcuts.Listener()
+
+  <main on.keydown={if @listener.press(event, commands.all) is some(deed) { commands.run(deed) }}>
     <header>
       <hgroup>
         <h1>"Push, Pull " <i>"&"</i> " Revolve"</h1>

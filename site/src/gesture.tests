@@ -58,3 +58,10 @@ test "a second finger neither aims nor bowls, and a touch that's interrupted bow
   tab.cancel_touch()
   expect aim_shown(tab) == ["straight", "40"] and not is_rolling(tab)
 }
+
+test "a key that's pressed during a drag calls it off" {
+  tab = start_drag()
+  tab.press(each("escape", "z", "r"))
+  tab.pointer_up()
+  expect aim_shown(tab) == ["straight", "40"] and not is_rolling(tab)
+}

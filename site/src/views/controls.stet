@@ -1,5 +1,6 @@
 // The sliders and the button, which do all that a drag on the plan does.
 import ../ball { Aim, least_power, widest_angle }
+import ../commands
 import ../session
 
 fn describe(degrees: F64) -> Text {
@@ -11,7 +12,7 @@ pub view Controls() {
   live aim = session.aim
 
   <div class="controls">
-    <label>
+    <label on.keydown={commands.keep_arrows(event)}>
       <span>"Aim" <b>{describe(@aim.degrees)}</b></span>
       <input
         type="range"
@@ -24,7 +25,7 @@ pub view Controls() {
         on.input={session.set_aim(Aim.nearest(value, F64(@aim.power)))}
       />
     </label>
-    <label>
+    <label on.keydown={commands.keep_arrows(event)}>
       <span>"Power" <b>"{@aim.power}"</b></span>
       <input
         type="range"

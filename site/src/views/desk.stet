@@ -1,5 +1,6 @@
 // The porter's desk, with the score and the ledger.
 import icons { Icon }
+import ../commands
 import ../ledger { Entry, Status }
 import ../session
 import ./rooms { dish_icon, status_class }
@@ -8,7 +9,8 @@ pub view Desk() {
   live ledger = session.night.ledger
 
   <aside aria-label="Ledger">
-    <p class="remark" role="status">{session.remark}</p>
+    <p class="remark" role="status">{session.visit.remark()}</p>
+    <Tools/>
     <dl>
       <div>
         <dt>"Served"</dt><dd>"{@ledger.served()}" <small>" of {@ledger.orders()}"</small></dd>
@@ -23,6 +25,20 @@ pub view Desk() {
       for entry in @ledger.entries key entry.room.number { <Line entry={entry}/> }
     </ul>
   </aside>
+}
+
+view Tools() {
+  <div class="tools" on.keydown={commands.keep_space(event)}>
+    <button disabled={not session.visit.can_take_back()} on.click={commands.run(:take_back)}>
+      <Icon name={icons.undo_2}/>"Take back"
+    </button>
+    <button disabled={not session.visit.can_take_back()} on.click={commands.run(:start_over)}>
+      <Icon name={icons.rotate_ccw}/>"Start over"
+    </button>
+    <button disabled={not session.can_bowl} on.click={commands.run(:hint)}>
+      <Icon name={icons.concierge_bell}/>"Hint"
+    </button>
+  </div>
 }
 
 view Line(entry: Entry) {

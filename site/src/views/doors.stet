@@ -40,7 +40,7 @@ pub view Leaves(door: Door, kind: DoorKind) {
 }
 
 view Latch(doorway: Line, strength: Int) {
-  <g transform={svg.translate(doorway.at(0.8))}>
+  <g transform={svg.translate(doorway.at(0.55))}>
     <g class="latch upright">
       <rect x="-25" y="-12" width="50" height="24" rx="12"/>
       <g transform="translate(-19 -7)"><Icon name={icons.lock} width="14" height="14"/></g>

@@ -37,7 +37,7 @@ pub view FloorPlan() {
         }
       }
       for i, door in session.night.doors key i { <Leaves door={door} kind={@layout.kind_of(i)}/> }
-      <Marks events={session.events}/>
+      <Marks events={session.visit.events}/>
       if session.can_bowl { <AimGuide/> }
       <BowlingBall ball={session.night.ball} is_spent={session.night.phase is :settling(_)}/>
     </svg>

@@ -1,5 +1,7 @@
 // The lift's buttons, which choose a floor.
 import widgets/tabs
+import ../commands
+import ../gesture
 import ../floors { floors }
 import ../session
 
@@ -10,7 +12,11 @@ pub view Lift() {
     aria-label="Floors"
     items={List.filled_by(floors.size, level => level)}
     selected={session.level}
-    on.select={session.go_to(value)}
+    on.select={
+      gesture.call_off()
+      session.go_to(value)
+    }
+    on.keydown={commands.keep_arrows(event)}
   >
     view label(level) {
       <span class="lamp">"{level + 1}"</span>

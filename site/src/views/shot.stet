@@ -7,7 +7,7 @@ import ./marks { Callout }
 import ./svg
 
 pub view Trail() {
-  <polyline class="trail" points={svg.points(session.trail)}/>
+  <polyline class="trail" points={svg.points(session.visit.trail)}/>
 }
 
 pub view AimGuide() {

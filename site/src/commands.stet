@@ -1,0 +1,51 @@
+// All that can be done by a key or by one of the desk's buttons.
+import widgets/shortcuts { Command }
+import ./ball { Aim }
+import ./gesture
+import ./session
+
+pub type Deed = bowl | left | right | harder | softer | call_off | take_back | hint | start_over
+
+pub const all: List<Command<Deed>> = [
+  Command { id: :bowl, label: "Bowl", keys: "space" },
+  Command { id: :left, label: "Aim left", keys: "left" },
+  Command { id: :right, label: "Aim right", keys: "right" },
+  Command { id: :harder, label: "Harder", keys: "up" },
+  Command { id: :softer, label: "Softer", keys: "down" },
+  Command { id: :call_off, label: "Call off a drag", keys: "escape" },
+  Command { id: :take_back, label: "Take back", keys: "z" },
+  Command { id: :hint, label: "Hint", keys: "h" },
+  Command { id: :start_over, label: "Start over", keys: "r" },
+]
+
+pub fn run(deed: Deed) {
+  // A drag that went on would bowl a ball that nobody meant to.
+  gesture.call_off()
+  match deed {
+    :bowl => session.bowl()
+    :left => nudge(-0.5, 0)
+    :right => nudge(0.5, 0)
+    :harder => nudge(0, 1)
+    :softer => nudge(0, -1)
+    :call_off => return
+    :take_back => session.take_back()
+    :hint => session.take_hint()
+    :start_over => session.start_over()
+  }
+
+  // Space presses whichever button has the focus, and the next thing to do is to bowl.
+  if deed is :take_back | :hint | :start_over { Window.focus("bowl") }
+}
+
+fn nudge(degrees: F64, power: F64) {
+  session.set_aim(Aim.nearest(session.aim.degrees + degrees, F64(session.aim.power) + power))
+}
+
+// A control that acts on a key by itself keeps that key from the shortcuts.
+pub fn keep_arrows(event: KeyEvent) {
+  if event.key.starts_with("Arrow") { event.stop_propagation() }
+}
+
+pub fn keep_space(event: KeyEvent) {
+  if event.key == " " { event.stop_propagation() }
+}

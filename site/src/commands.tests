@@ -1,0 +1,60 @@
+import test_tabs { css, open_tab, wait }
+import ./playing { aim_shown, bowl, finish_shot, go_to, is_rolling, remark, rooms, score, take_aim }
+
+with test_tabs
+
+test "the arrows aim, within limits, and Space bowls" {
+  tab = open_tab("/")
+  for key in ["left", "left", "left", "right", "up", "up", "down"] { tab.press(key) }
+  expect aim_shown(tab) == ["1.0° left", "41"]
+  take_aim(tab, 70, 100)
+  tab.focus("Bowl")
+  for key in ["right", "up", "space"] { tab.press(key) }
+  expect aim_shown(tab) == ["70.0° right", "100"] and is_rolling(tab)
+}
+
+test "a key that a control uses does nothing else" {
+  tab = open_tab("/")
+  tab.press_in("Power", "left")
+  expect aim_shown(tab)[0] == "straight"
+
+  tab.press_in("Hint", "space")
+  expect aim_shown(tab) == ["1.0° right", "62"] and not is_rolling(tab)
+
+  tab.press_in(css("[role=tab][aria-selected=true]"), "right")
+  expect tab.texts(css("h2")) == ["Floor 2 Swing"] and aim_shown(tab) == ["straight", "40"]
+}
+
+test "Take back undoes one ball at a time, and keeps the aim" {
+  tab = open_tab("/")
+  expect tab.is_disabled("Take back")
+  bowl(tab, 0, 20)
+  bowl(tab, -1, 80)
+  tab.click("Take back")
+  expect score(tab) == ["0 of 2", "1 par 2", "0"] and rooms(tab, "woken").is_empty()
+  expect aim_shown(tab) == ["1.0° left", "80"] and tab.count(css(".bang")) == 0
+  expect remark(tab) == "That ball never happened." and tab.is_focused("Bowl")
+  tab.press("z")
+  expect score(tab)[1] == "0 par 2" and tab.is_disabled("Take back")
+}
+
+test "Start over, even while a ball rolls, latches the doors again" {
+  tab = open_tab("/")
+  go_to(tab, 3)
+  bowl(tab, 0, 85)
+  tab.click("Bowl")
+  wait(300ms)
+  tab.click("Start over")
+  wait(5s)
+  expect score(tab) == ["0 of 2", "0 par 4", "0"] and tab.texts(css(".latch text")) == ["60", "45"]
+}
+
+test "a hint is for a room that's still waiting" {
+  tab = open_tab("/")
+  bowl(tab, 0, 65)
+  tab.click("Hint")
+  expect remark(tab) == "The porter has lined up a shot for you. Press Bowl."
+  tab.press("space")
+  finish_shot(tab)
+  expect rooms(tab, "served") == ["101", "102"]
+}

@@ -1,0 +1,69 @@
+// The bowler's time on one floor: the night, the aim, and the shots that can be taken back.
+import extra/undo
+import ./ball { Aim }
+import ./floors { Floor }
+import ./forecast { extend_path }
+import ./geometry { Vector }
+import ./night { Event, Night }
+import ./remarks
+
+pub type Visit {
+  pub readonly night: Night,
+  pub aim: Aim = Aim { degrees: 0.0, power: 40 },
+  // The path of the latest ball stays on the plan, to aim the next one by.
+  pub readonly trail: List<Vector> = [],
+  // What has happened since the latest ball was bowled.
+  pub readonly events: List<Event> = [],
+  // Until the next ball, the porter says this in place of a remark on the last one.
+  notice: Text? = "Press on the plan and drag to aim. Further is harder. Let go to bowl.",
+  history: undo.History<Night> = undo.History.new(),
+}
+
+pub fn Visit.new(floor: Floor) -> Visit { Visit { night: Night(floor.plan) } }
+
+pub fn Visit.remark(self) -> Text {
+  if @night.phase == :rolling { return "The ball is on its way…" }
+  @notice else remarks.remark(@night, @events)
+}
+
+pub fn Visit.bowl(edit self) {
+  if not @night.can_bowl() { return }
+  @history.record(@night)
+  @trail = [@night.ball.place]
+  @events = []
+  @notice = none
+  @night.bowl(@aim)
+}
+
+pub fn Visit.advance(edit self, steps: Int) {
+  for _ in 0..steps {
+    @night.step(edit @events)
+    if @night.phase == :rolling { extend_path(edit @trail, @night.ball.place) }
+  }
+}
+
+pub fn Visit.can_take_back(self) -> Bool { @history.can_undo() }
+
+// The aim and the trail stay, so that the shot can be adjusted and tried again.
+pub fn Visit.take_back(edit self) {
+  if not @history.undo(edit @night) { return }
+  @events = []
+  @notice = "That ball never happened."
+}
+
+// Lines up the first shot of the floor's route that still does some good.
+pub fn Visit.take_hint(edit self, route: [Aim]) {
+  if not @night.can_bowl() { return }
+  @aim = route.first_where(aim => is_useful(@night, aim)) else return
+  @notice = "The porter has lined up a shot for you. Press Bowl."
+}
+
+fn is_useful(night: Night, aim: Aim) -> Bool {
+  var after = copy night
+  _ = after.play(aim)
+  work_left(after) < work_left(night) and after.ledger.woken() == night.ledger.woken()
+}
+
+fn work_left(night: Night) -> Int {
+  night.ledger.orders() - night.ledger.served() + night.doors.count(door => door.is_latched)
+}

@@ -1,0 +1,39 @@
+import ./floors { floors, shot }
+
+type Level = Int where 0 <= it < 8
+
+fn play(edit visit: Visit) {
+  visit.bowl()
+  visit.advance(240 * 15)
+}
+
+test "whatever was bowled before, hints finish the floor and wake nobody" (
+  level: Level,
+  first: Aim,
+  second: Aim,
+) {
+  floor = floors[level]
+  var visit = Visit(floor)
+  for aim in [first, second] {
+    visit.aim = aim
+    play(edit visit)
+  }
+
+  woken = visit.night.ledger.woken()
+  for _ in floor.route {
+    visit.take_hint(floor.route)
+    play(edit visit)
+  }
+
+  expect visit.night.is_over() and visit.night.ledger.woken() == woken
+}
+
+test "taking a ball back undoes all that it did, at any moment of the shot" {
+  var visit = Visit(floors[2])
+  visit.aim = shot(0, 85)
+  visit.bowl()
+  visit.advance(each(0, 60, 200, 3600))
+  visit.take_back()
+  expect visit.night == Night(floors[2].plan) and visit.aim == shot(0, 85)
+  expect not visit.can_take_back()
+}
