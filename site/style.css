@@ -24,4 +24,7 @@
 .kind-linked { --paint: #b892f5 }
 .kind-revolving { --paint: #7fe6a8 }
 
-body { min-height: 100dvh; background: radial-gradient(120% 90% at 40% 30%, #15323a, var(--night)) fixed; color: var(--ivory) }
+body { min-height: 100dvh; background: radial-gradient(120% 90% at 40% 30%, #15323a, var(--night)); color: var(--ivory) }
+
+dialog { border: 3px double var(--brass); background: var(--panel); color: var(--ivory) }
+dialog::backdrop { background: #050d1099 }

@@ -6,6 +6,7 @@ import ./views/controls { Controls }
 import ./views/desk { Desk }
 import ./views/floor_plan { FloorPlan }
 import ./views/lift { Lift }
+import ./views/result { Result }
 
 view Page() {
   var listener = shortcuts.Listener()
@@ -29,5 +30,6 @@ view Page() {
       </div>
       <Desk/>
     </tabs.Panel>
+    if session.result is some(score) { <Result score={score}/> }
   </main>
 }

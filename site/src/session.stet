@@ -2,10 +2,15 @@
 import ./ball { Aim }
 import ./floors { floors }
 import ./night { step_seconds }
+import ./progress
+import ./score { Score }
 import ./visit { Visit }
 
-pub var level = 0
-pub var visit = Visit(floors[0])
+pub var level = progress.first_unfinished()
+pub var visit = Visit(floors[@level])
+
+// This is set from when a floor is finished until its card is put away.
+pub var result: Score? = none
 
 // A floor that the bowler leaves is just as it was when they come back.
 var parked = Map<Int, Visit>()
@@ -16,6 +21,7 @@ pub live aim = @visit.aim
 pub live can_bowl = @visit.night.can_bowl()
 
 pub fn go_to(wanted: Int) {
+  dismiss_result()
   if wanted == @level { return }
   @parked[@level] = @visit
   @level = wanted
@@ -26,7 +32,12 @@ pub fn set_aim(wanted: Aim) { @visit.aim = wanted }
 pub fn bowl() { @visit.bowl() }
 pub fn take_back() { @visit.take_back() }
 pub fn take_hint() { @visit.take_hint(floors[@level].route) }
-pub fn start_over() { @visit = Visit(@floor) }
+pub fn dismiss_result() { @result = none }
+
+pub fn start_over() {
+  dismiss_result()
+  @visit = Visit(@floor)
+}
 
 task play_shot {
   run while @visit.night.phase != :ready
@@ -41,7 +52,14 @@ task play_shot {
     steps = (seconds_owed / step_seconds).to_int_clamped(0, 1000)
     seconds_owed -= F64(steps) * step_seconds
     @visit.advance(steps)
+    if @night.is_over() { return finish_floor() }
   }
+}
+
+fn finish_floor() {
+  score = Score { balls: @night.balls_bowled, woken: @night.ledger.woken() }
+  @result = score
+  progress.enter(@floor, score)
 }
 
 // The dull end of a shot is played faster.

@@ -23,7 +23,8 @@ pub fn Visit.new(floor: Floor) -> Visit { Visit { night: Night(floor.plan) } }
 
 pub fn Visit.remark(self) -> Text {
   if @night.phase == :rolling { return "The ball is on its way…" }
-  @notice else remarks.remark(@night, @events)
+  said = @notice else remarks.remark(@night, @events)
+  if @night.is_over() { "{said} This floor is done." } else { said }
 }
 
 pub fn Visit.bowl(edit self) {

@@ -21,6 +21,8 @@ li { display: flex; align-items: center; gap: 0.5rem; margin: 0; padding: 0.35re
 .asleep, .asleep .who { color: #93a8cc }
 .woken { color: #ff9d80 }
 
+.best { margin: 0; font: italic 0.95rem var(--font-heading); color: var(--faint) }
+
 @media (max-width: 60rem) {
   .remark { min-height: 3.5rem }
 }

@@ -2,6 +2,7 @@
 import icons { Icon }
 import ../commands
 import ../ledger { Entry, Status }
+import ../progress
 import ../session
 import ./rooms { dish_icon, status_class }
 
@@ -24,6 +25,11 @@ pub view Desk() {
     <ul>
       for entry in @ledger.entries key entry.room.number { <Line entry={entry}/> }
     </ul>
+    if progress.best_on(session.floor) is some(best) {
+      <p class="best">
+        "Your best here: {best.balls.with_noun("ball", "balls")}, {best.woken} woken."
+      </p>
+    }
   </aside>
 }
 

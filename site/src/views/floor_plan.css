@@ -1,4 +1,13 @@
-.stage { position: relative; aspect-ratio: 960 / 600; user-select: none; touch-action: none }
+.stage {
+  position: relative;
+  aspect-ratio: 960 / 600;
+  overflow: hidden;
+  border-radius: 10px;
+  outline: 1px solid var(--rule);
+  background: radial-gradient(#ffffff14 1px, transparent 1.5px) 0 0 / 20px 20px, #08151980;
+  user-select: none;
+  touch-action: none;
+}
 .stage.ready { cursor: crosshair }
 .stage > svg { display: block; width: 100%; pointer-events: none }
 
@@ -7,4 +16,5 @@
   .stage { aspect-ratio: 600 / 960; width: min(100%, max((100dvh - 19rem) / 1.6, 17rem)); margin-inline: auto }
   .stage > svg { position: absolute; top: 50%; left: 50%; width: 160%; max-width: none; translate: -50% -50%; rotate: -90deg }
   .stage :global(.upright) { rotate: 90deg }
+  .stage :global(:is(.latch, .callout, .handle > *)) { scale: 1.4 }
 }

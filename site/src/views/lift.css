@@ -15,6 +15,9 @@
 .lamp:hover { background: #d9ae5a30 }
 .lift :global([aria-selected="true"]) .lamp { background: #ffe3a1; color: #3a2506; box-shadow: 0 0 14px #ffcf6a99 }
 
+.stars { font-size: 0.62rem; line-height: 1.2; color: var(--rule) }
+.stars b { font-weight: 400; color: #ffd678 }
+
 @media (max-width: 40rem) {
   .lift { flex: 1 0 100%; justify-content: space-between; order: 1 }
 }

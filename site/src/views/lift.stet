@@ -3,6 +3,7 @@ import widgets/tabs
 import ../commands
 import ../gesture
 import ../floors { floors }
+import ../progress
 import ../session
 
 pub view Lift() {
@@ -20,7 +21,12 @@ pub view Lift() {
   >
     view label(level) {
       <span class="lamp">"{level + 1}"</span>
-      <span class="sr-only">{floors[level].title}</span>
+      <span class="sr-only">
+        "{floors[level].title}, {progress.stars[level].with_noun("star", "stars")}"
+      </span>
+      <span class="stars" aria-hidden="true">
+        <b>{"★".repeat(progress.stars[level])}</b>{"★".repeat(3 - progress.stars[level])}
+      </span>
     }
   </tabs.Tabs>
 }

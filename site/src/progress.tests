@@ -1,0 +1,84 @@
+import test_tabs { BrowserTab, css, open_tab }
+import ./playing { bowl, go_to, remark, score }
+
+with test_tabs
+
+fn card(tab: BrowserTab) -> List<Text> { tab.texts(css("dialog :is(h2, li, .total)")) }
+
+fn lift_stars(tab: BrowserTab) -> List<Int> {
+  tab.texts(css(".stars b")).map(stars => stars.char_count())
+}
+
+fn serve_first_floor(tab: BrowserTab, power: Int) {
+  bowl(tab, -1, power)
+  expect card(tab).is_empty()
+  bowl(tab, -39, 50)
+}
+
+test "a quiet floor in par earns three stars, which are kept after a reload" {
+  tab = open_tab("/")
+  serve_first_floor(tab, 65)
+  expect card(tab) == [
+    "Impeccable service",
+    "Star: Every room served",
+    "Star: Nobody woken",
+    "Star: 2 balls, par 2",
+    "You have 3 of the hotel's 24 stars.",
+  ]
+
+  tab.click("Next floor")
+  expect tab.texts(css("h2")) == ["Floor 2 Swing"] and tab.is_focused("Bowl")
+  tab.reload()
+  expect tab.texts(css("h2")) == ["Floor 2 Swing"] and lift_stars(tab) == [3, 0, 0, 0, 0, 0, 0, 0]
+}
+
+test "a noisy floor over par earns one star, and doesn't replace a better score" {
+  tab = open_tab("/")
+  serve_first_floor(tab, 80)
+  expect card(tab)[..3]
+    == ["Very good service", "Star: Every room served", "No star: 1 guest woken"]
+  tab.click("Play again")
+  bowl(tab, 0, 20)
+  serve_first_floor(tab, 100)
+  expect card(tab) == [
+    "Service, of a sort", "Star: Every room served", "No star: 2 guests woken",
+    "No star: 3 balls, par 2", "You have 2 of the hotel's 24 stars.",
+  ]
+
+  expect tab.texts(css(".best")) == ["Your best here: 2 balls, 1 woken."]
+}
+
+test "with the card put away, the plan can be read, and no more balls are bowled" {
+  tab = open_tab("/")
+  serve_first_floor(tab, 65)
+  tab.press("escape")
+  tab.press("space")
+  expect card(tab).is_empty() and score(tab) == ["2 of 2", "2 par 2", "0"]
+  expect remark(tab) == "Mr Okafor thanks you for onion soup. This floor is done."
+
+  tab.click("Take back")
+  bowl(tab, -39, 50)
+  expect card(tab)[0] == "Impeccable service"
+}
+
+test "the whole hotel can be played through its controls" {
+  set_time_limit(120s)
+  tab = open_tab("/")
+  for level, floor in floors {
+    for aim in floor.route { bowl(tab, aim.degrees, aim.power) }
+    expect card(tab)[4] == "You have {level * 3 + 3} of the hotel's 24 stars."
+    tab.click(if level < 7 { "Next floor" } else { "Back to floor 1" })
+  }
+
+  expect lift_stars(tab) == [3, 3, 3, 3, 3, 3, 3, 3]
+}
+
+test "the game goes on when what's saved is unreadable, or nothing can be saved" {
+  tab = open_tab("/")
+  tab.store(:local, "records", "not JSON")
+  tab.reload()
+  tab.set_storage_full(true)
+  go_to(tab, 4)
+  bowl(tab, -2, 80)
+  expect card(tab)[3] == "Star: 1 ball, par 1"
+}
