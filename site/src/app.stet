@@ -7,6 +7,7 @@ import ./views/desk { Desk }
 import ./views/floor_plan { FloorPlan }
 import ./views/lift { Lift }
 import ./views/result { Result }
+import ./views/toolbar { Toolbar }
 
 view Page() {
   var listener = shortcuts.Listener()
@@ -18,6 +19,7 @@ view Page() {
         <p>"Room service by bowling ball"</p>
       </hgroup>
       <Lift/>
+      <Toolbar/>
     </header>
     <tabs.Panel id="floors" class="floor">
       <div class="briefing">

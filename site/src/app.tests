@@ -1,23 +1,23 @@
 import test_tabs { css, open_tab, wait }
-import ./playing { aim_shown, bowl, finish_shot, go_to, remark, rooms, score, take_aim }
+import ./playing { aim_shown, bowl, finish_shot, go_to, open_game, remark, rooms, score, take_aim }
 
 with test_tabs
 
 test "the plan shows who has ordered, and who's asleep" {
-  tab = open_tab("/")
+  tab = open_game()
   expect rooms(tab, "waiting") == ["101", "102"]
   expect rooms(tab, "asleep") == ["103", "104", "105"]
 }
 
 test "a ball that reaches a rug serves that room" {
-  tab = open_tab("/")
+  tab = open_game()
   bowl(tab, 0, 65)
   expect rooms(tab, "served") == ["101"] and rooms(tab, "waiting") == ["102"]
   expect rooms(tab, "woken").is_empty() and tab.texts(css(".stamp")) == ["SERVED"]
 }
 
 test "the sliders say which way the ball will go, and the dotted line goes that way" {
-  tab = open_tab("/")
+  tab = open_game()
   take_aim(tab, -12.5, 30)
   expect aim_shown(tab) == ["12.5° left", "30"]
   take_aim(tab, 30, 50)
@@ -28,7 +28,7 @@ test "the sliders say which way the ball will go, and the dotted line goes that 
 }
 
 test "the ball follows the line that was forecast" {
-  tab = open_tab("/")
+  tab = open_game()
   take_aim(tab, 14, 80)
   forecast = tab.attribute(css(".forecast.edge"), "points") else ""
   bowl(tab, 14, 80)
@@ -38,7 +38,7 @@ test "the ball follows the line that was forecast" {
 }
 
 test "a door is drawn open while the ball passes, and shut afterward" {
-  tab = open_tab("/")
+  tab = open_game()
   shut = css(`.leaf[d="M720,255 L720,345"]`)
   take_aim(tab, 0, 65)
   tab.click("Bowl")
@@ -51,7 +51,7 @@ test "a door is drawn open while the ball passes, and shut afterward" {
 }
 
 test "a latch shows its strength until it gives, and stays given for the next ball" {
-  tab = open_tab("/")
+  tab = open_game()
   go_to(tab, 3)
   expect tab.texts(css(".latch text")) == ["60", "45"]
   bowl(tab, 0, 60)
@@ -63,7 +63,7 @@ test "a latch shows its strength until it gives, and stays given for the next ba
 }
 
 test "each door is drawn as its kind, and a cord goes taut when its door is hit" {
-  tab = open_tab("/")
+  tab = open_game()
   go_to(tab, 8)
   kinds = ["push", "latched", "pull", "linked", "revolving"]
   expect kinds.map(kind => tab.count(css(".door.kind-{kind}"))) == [2, 1, 2, 1, 1]
@@ -75,7 +75,7 @@ test "each door is drawn as its kind, and a cord goes taut when its door is hit"
 }
 
 test "a floor that's left, even in the middle of a shot, goes on where it was" {
-  tab = open_tab("/")
+  tab = open_game()
   take_aim(tab, 0, 65)
   tab.click("Bowl")
   wait(500ms)
@@ -88,7 +88,7 @@ test "a floor that's left, even in the middle of a shot, goes on where it was" {
 }
 
 test "the ledger counts a guest once, though the door bangs on three balls" {
-  tab = open_tab("/")
+  tab = open_game()
   expect score(tab) == ["0 of 2", "0 par 2", "0"]
   bowl(tab, 0, 20)
   bowl(tab, -1, 80)
@@ -105,7 +105,7 @@ test "the ledger counts a guest once, though the door bangs on three balls" {
 }
 
 test "the ring of a bang takes in the guest whom it woke, and not one who slept on" {
-  tab = open_tab("/")
+  tab = open_game()
   bowl(tab, -1, 80)
 
   // The open door's middle is at (765, 254), which is 234 from one bed and 300 from the other.
@@ -115,7 +115,7 @@ test "the ring of a bang takes in the guest whom it woke, and not one who slept 
 }
 
 test "the impact that's promised is the impact that the latch gets" {
-  tab = open_tab("/")
+  tab = open_game()
   go_to(tab, 3)
   take_aim(tab, 0, 60)
   expect tab.texts(css(".guide .callout")) == ["Impact 44"]
@@ -124,8 +124,43 @@ test "the impact that's promised is the impact that the latch gets" {
 }
 
 test "Bowl that's pressed twice sends one ball" {
-  tab = open_tab("/")
+  tab = open_game()
   tab.double_click("Bowl")
   finish_shot(tab)
   expect score(tab)[1] == "1 par 2"
+}
+
+test "a floor can be played with the sound on, and once it's off it stays off" {
+  tab = open_tab("/")
+  expect tab.attribute("Sound", "aria-pressed") == "true"
+  bowl(tab, -1, 80)
+  bowl(tab, -39, 50)
+  tab.click("Next floor")
+  tab.click("Sound")
+  tab.reload()
+  expect tab.attribute("Sound", "aria-pressed") == "false"
+}
+
+test "the help explains every kind of door, and keys don't play behind it" {
+  tab = open_game()
+  tab.click("How to play")
+  expect tab.texts(css("dialog li b"))
+    == ["Push", "Swing", "Latched", "Pull", "Linked", "Revolving"]
+  tab.press("space")
+  tab.click("Back to the corridor")
+  expect tab.count(css("dialog")) == 0 and score(tab)[1] == "0 par 2"
+}
+
+test "the page fits a phone, either way up" {
+  tab = open_game()
+  (width, height) = each((360, 740), (740, 360))
+  tab.resize(width, height)
+  expect not tab.overflows_horizontally(css("html"))
+}
+
+test "nothing that's pressed at random breaks the page" {
+  set_time_limit(120s)
+  tab = open_game()
+  tab.set_frame_rate(10)
+  tab.run_random_steps(150)
 }

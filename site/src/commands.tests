@@ -1,10 +1,12 @@
-import test_tabs { css, open_tab, wait }
-import ./playing { aim_shown, bowl, finish_shot, go_to, is_rolling, remark, rooms, score, take_aim }
+import test_tabs { css, wait }
+import ./playing {
+  aim_shown, bowl, finish_shot, go_to, is_rolling, open_game, remark, rooms, score, take_aim,
+}
 
 with test_tabs
 
 test "the arrows aim, within limits, and Space bowls" {
-  tab = open_tab("/")
+  tab = open_game()
   for key in ["left", "left", "left", "right", "up", "up", "down"] { tab.press(key) }
   expect aim_shown(tab) == ["1.0° left", "41"]
   take_aim(tab, 70, 100)
@@ -14,7 +16,7 @@ test "the arrows aim, within limits, and Space bowls" {
 }
 
 test "a key that a control uses does nothing else" {
-  tab = open_tab("/")
+  tab = open_game()
   tab.press_in("Power", "left")
   expect aim_shown(tab)[0] == "straight"
 
@@ -26,7 +28,7 @@ test "a key that a control uses does nothing else" {
 }
 
 test "Take back undoes one ball at a time, and keeps the aim" {
-  tab = open_tab("/")
+  tab = open_game()
   expect tab.is_disabled("Take back")
   bowl(tab, 0, 20)
   bowl(tab, -1, 80)
@@ -39,7 +41,7 @@ test "Take back undoes one ball at a time, and keeps the aim" {
 }
 
 test "Start over, even while a ball rolls, latches the doors again" {
-  tab = open_tab("/")
+  tab = open_game()
   go_to(tab, 3)
   bowl(tab, 0, 85)
   tab.click("Bowl")
@@ -50,7 +52,7 @@ test "Start over, even while a ball rolls, latches the doors again" {
 }
 
 test "a hint is for a room that's still waiting" {
-  tab = open_tab("/")
+  tab = open_game()
   bowl(tab, 0, 65)
   tab.click("Hint")
   expect remark(tab) == "The porter has lined up a shot for you. Press Bowl."

@@ -1,5 +1,5 @@
-import test_tabs { BrowserTab, css, open_tab, wait }
-import ./playing { aim_shown, is_rolling }
+import test_tabs { BrowserTab, css, wait }
+import ./playing { aim_shown, is_rolling, open_game }
 
 with test_tabs
 
@@ -10,7 +10,7 @@ fn point_at(tab: BrowserTab, x: F64, y: F64) {
 }
 
 fn start_drag() -> BrowserTab {
-  tab = open_tab("/")
+  tab = open_game()
   point_at(tab, 300, 300)
   tab.pointer_down()
   point_at(tab, 330, 60)
@@ -39,7 +39,7 @@ test "dragging back to the ball calls the shot off, and puts the aim back" {
 }
 
 test "on a phone the plan stands on end, and a finger aims up it" {
-  tab = open_tab("/")
+  tab = open_game()
   tab.resize(390, 800)
   scale = tab.bounding_box(css(".stage")).width / 600.0
   tab.finger_down(css(".stage"), 540.0 * scale, 630.0 * scale)
@@ -49,7 +49,7 @@ test "on a phone the plan stands on end, and a finger aims up it" {
 }
 
 test "a second finger neither aims nor bowls, and a touch that's interrupted bowls nothing" {
-  tab = open_tab("/")
+  tab = open_game()
   scale = tab.bounding_box(css(".stage")).width / 960.0
   tab.finger_down(css(".stage"), 330.0 * scale, 60.0 * scale)
   tab.finger_down(css(".stage"), 600.0 * scale, 300.0 * scale, finger: 2)

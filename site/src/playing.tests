@@ -1,5 +1,12 @@
 // What the page's tests do again and again.
-import test_tabs { BrowserTab, becomes_true, css }
+import test_tabs { BrowserTab, becomes_true, css, open_tab }
+
+// With the sound off, a test can run in the simulated browser, which is quicker.
+pub fn open_game() -> BrowserTab {
+  tab = open_tab("/")
+  tab.store(:local, "muted", "true")
+  tab
+}
 
 pub fn take_aim(tab: BrowserTab, degrees: F64, power: Int) {
   tab.type("Aim", "{degrees}")

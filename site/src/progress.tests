@@ -1,5 +1,5 @@
-import test_tabs { BrowserTab, css, open_tab }
-import ./playing { bowl, go_to, remark, score }
+import test_tabs { BrowserTab, css }
+import ./playing { bowl, go_to, open_game, remark, score }
 
 with test_tabs
 
@@ -16,7 +16,7 @@ fn serve_first_floor(tab: BrowserTab, power: Int) {
 }
 
 test "a quiet floor in par earns three stars, which are kept after a reload" {
-  tab = open_tab("/")
+  tab = open_game()
   serve_first_floor(tab, 65)
   expect card(tab) == [
     "Impeccable service",
@@ -33,7 +33,7 @@ test "a quiet floor in par earns three stars, which are kept after a reload" {
 }
 
 test "a noisy floor over par earns one star, and doesn't replace a better score" {
-  tab = open_tab("/")
+  tab = open_game()
   serve_first_floor(tab, 80)
   expect card(tab)[..3]
     == ["Very good service", "Star: Every room served", "No star: 1 guest woken"]
@@ -49,7 +49,7 @@ test "a noisy floor over par earns one star, and doesn't replace a better score"
 }
 
 test "with the card put away, the plan can be read, and no more balls are bowled" {
-  tab = open_tab("/")
+  tab = open_game()
   serve_first_floor(tab, 65)
   tab.press("escape")
   tab.press("space")
@@ -63,7 +63,7 @@ test "with the card put away, the plan can be read, and no more balls are bowled
 
 test "the whole hotel can be played through its controls" {
   set_time_limit(120s)
-  tab = open_tab("/")
+  tab = open_game()
   for level, floor in floors {
     for aim in floor.route { bowl(tab, aim.degrees, aim.power) }
     expect card(tab)[4] == "You have {level * 3 + 3} of the hotel's 24 stars."
@@ -74,7 +74,7 @@ test "the whole hotel can be played through its controls" {
 }
 
 test "the game goes on when what's saved is unreadable, or nothing can be saved" {
-  tab = open_tab("/")
+  tab = open_game()
   tab.store(:local, "records", "not JSON")
   tab.reload()
   tab.set_storage_full(true)

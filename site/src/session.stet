@@ -2,8 +2,10 @@
 import ./ball { Aim }
 import ./floors { floors }
 import ./night { step_seconds }
+import ./notes
 import ./progress
 import ./score { Score }
+import ./sound
 import ./visit { Visit }
 
 pub var level = progress.first_unfinished()
@@ -29,10 +31,14 @@ pub fn go_to(wanted: Int) {
 }
 
 pub fn set_aim(wanted: Aim) { @visit.aim = wanted }
-pub fn bowl() { @visit.bowl() }
 pub fn take_back() { @visit.take_back() }
 pub fn take_hint() { @visit.take_hint(floors[@level].route) }
 pub fn dismiss_result() { @result = none }
+
+pub fn bowl() {
+  sound.warm_up()
+  @visit.bowl()
+}
 
 pub fn start_over() {
   dismiss_result()
@@ -51,14 +57,23 @@ task play_shot {
     last_frame = now
     steps = (seconds_owed / step_seconds).to_int_clamped(0, 1000)
     seconds_owed -= F64(steps) * step_seconds
-    @visit.advance(steps)
+    advance(steps)
     if @night.is_over() { return finish_floor() }
   }
+}
+
+fn advance(steps: Int) {
+  (heard, served, woken) = (@visit.events.size, @night.ledger.served(), @night.ledger.woken())
+  @visit.advance(steps)
+  sound.play(@visit.events[heard..].flat_map(notes.for_event))
+  if @night.ledger.served() > served { sound.play(notes.service_bell) }
+  if @night.ledger.woken() > woken { sound.play(notes.grumble) }
 }
 
 fn finish_floor() {
   score = Score { balls: @night.balls_bowled, woken: @night.ledger.woken() }
   @result = score
+  sound.play(notes.fanfare(score.stars(@floor.par())))
   progress.enter(@floor, score)
 }
 

@@ -3,7 +3,7 @@ aside { grid-area: desk; display: grid; align-content: start; gap: 0.9rem }
 .remark { display: grid; align-items: center; min-height: 4.6rem; margin: 0; padding: 0.5rem 0.8rem; border-radius: var(--radius); background: var(--ivory); color: #2b1d0c; font: italic 1rem/1.25 var(--font-heading) }
 
 .tools { display: flex; gap: 0.35rem }
-.tools button { flex: 1 1 auto; gap: 0.3rem; padding-inline: 0.4rem; border-color: var(--rule); background: var(--panel); color: var(--ivory); font-size: 0.8rem; white-space: nowrap }
+.tools button { flex: 1 1 auto; gap: 0.3rem; padding-inline: 0.4rem; border: 1px solid var(--rule); background: var(--panel); color: var(--ivory); font-size: 0.8rem; white-space: nowrap }
 .tools button:enabled:hover { border-color: var(--brass) }
 
 dl { display: flex; justify-content: space-between; margin: 0 }

@@ -1,0 +1,35 @@
+// How to play, with a key to the doors.
+import widgets/dialog
+import widgets/shortcuts
+import ../commands
+import ../plan { DoorKind }
+
+table describe(kind: DoorKind) -> (Str, Str) {
+  :push      => ("Push", "Opens one way, through its dotted arc, and springs shut.")
+  :swing     => ("Swing", "Opens from either side.")
+  :latched   => ("Latched", "Gives to an impact of its number or more, and then stays open.")
+  :pull      => ("Pull", "Opens only toward the ball, when its cord is tugged.")
+  :linked    => ("Linked", "Is heavy enough to rebound from, and tugs a cord when it's hit.")
+  :revolving => ("Revolving", "Turns either way, and never bangs.")
+}
+
+pub view Help(on.close) {
+  <dialog.Dialog class="help" aria-label="How to play" on.close={on.close()}>
+    <h2 tabindex="-1" autofocus>"How to play"</h2>
+    <p>
+      "Roll a ball onto the rug of every lit room. Press on the plan and drag to aim, then let go. To call the shot off, drag back to the ball."
+    </p>
+    <p>
+      "A door that's flung against its stop bangs, and wakes each sleeper inside the ring. Earn a star for serving every room, one for waking nobody, and one for using no more balls than par."
+    </p>
+    <div class="keys">
+      <ul>
+        for kind in DoorKind.all {
+          <li class="kind-{kind.name}"><b>{describe(kind).0}</b> " {describe(kind).1}"</li>
+        }
+      </ul>
+      <shortcuts.Sheet commands={commands.all}/>
+    </div>
+    <footer><button class="primary" on.click={on.close()}>"Back to the corridor"</button></footer>
+  </dialog.Dialog>
+}

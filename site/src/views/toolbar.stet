@@ -1,0 +1,32 @@
+// The buttons for sound and for help.
+import icons { Icon }
+import widgets/tooltips
+import ../commands
+import ../sound
+import ./help { Help }
+
+pub view Toolbar() {
+  var shows_help = false
+
+  <div class="row" on.keydown={commands.keep_space(event)}>
+    <button
+      class="icon ghost"
+      aria-label="Sound"
+      aria-pressed={sound.is_on}
+      data-tip={if sound.is_on { "Sound is on" } else { "Sound is off" }}
+      on.click={sound.toggle()}
+    >
+      <Icon name={if sound.is_on { icons.volume_2 } else { icons.volume_x }}/>
+    </button>
+    <button
+      class="icon ghost"
+      aria-label="How to play"
+      data-tip="How to play"
+      on.click={@shows_help = true}
+    >
+      <Icon name={icons.circle_help}/>
+    </button>
+    <tooltips.Tooltips/>
+  </div>
+  if @shows_help { <Help on.close={@shows_help = false}/> }
+}
