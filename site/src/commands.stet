@@ -20,9 +20,9 @@ pub const all: List<Command<Deed>> = [
 
 pub fn run(deed: Deed) {
   // A drag that went on would bowl a ball that nobody meant to.
-  gesture.call_off()
+  if deed != :bowl { gesture.call_off() }
   match deed {
-    :bowl => session.bowl()
+    :bowl => gesture.bowl()
     :left => nudge(-0.5, 0)
     :right => nudge(0.5, 0)
     :harder => nudge(0, 1)

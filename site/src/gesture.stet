@@ -32,6 +32,11 @@ pub fn follow(event: PointerEvent) {
 
 pub fn release(event: PointerEvent) {
   if @drag?.pointer != event.id { return }
+  bowl()
+}
+
+// Bowls the shot that's showing, which ends any drag.
+pub fn bowl() {
   if @is_calling_off { return call_off() }
   @drag = none
   session.bowl()

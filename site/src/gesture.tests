@@ -1,5 +1,5 @@
 import test_tabs { BrowserTab, css, wait }
-import ./playing { aim_shown, is_rolling, open_game }
+import ./playing { aim_shown, is_rolling, open_game, score }
 
 with test_tabs
 
@@ -64,4 +64,13 @@ test "a key that's pressed during a drag calls it off" {
   tab.press(each("escape", "z", "r"))
   tab.pointer_up()
   expect aim_shown(tab) == ["straight", "40"] and not is_rolling(tab)
+}
+
+test "Space during a drag bowls the aim that's showing, and letting go later bowls no more" {
+  tab = start_drag()
+  tab.press("space")
+  expect aim_shown(tab) == ["45.0° left", "57"] and is_rolling(tab)
+  wait(8s)
+  tab.pointer_up()
+  expect score(tab)[1] == "1 par 2"
 }

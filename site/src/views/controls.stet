@@ -41,7 +41,7 @@ pub view Controls() {
       id="bowl"
       class="primary"
       aria-disabled={not session.can_bowl}
-      on.click={session.bowl()}
+      on.click={commands.run(:bowl)}
     >
       "Bowl"
     </button>
