@@ -4,6 +4,8 @@
   <meta charset="utf-8">
   <meta name="viewport" content="width=device-width, initial-scale=1">
   <title>Push, Pull and Revolve</title>
+  <meta name="description" content="Deliver room service by bowling ball, through swinging, latching and revolving doors.">
+  <link rel="icon" href="/icon.svg">
   %SCRIPTS%
   %STYLES%
 </head>

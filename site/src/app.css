@@ -9,7 +9,7 @@ hgroup p { margin: 0; font: italic 1rem var(--font-heading); color: var(--faint)
 .floor { display: grid; grid-template: "lane briefing" auto "lane desk" 1fr / minmax(0, 1fr) 18.5rem; gap: 1rem 2rem; margin: 0; padding: 0.9rem 0 0 }
 
 /* The plan is as wide as it can be while its controls still fit in the window. */
-.lane { grid-area: lane; display: grid; align-content: start; gap: 0.6rem; width: min(100%, max((100dvh - 13.5rem) * 1.6, 34rem)); margin-inline: auto }
+.lane { grid-area: lane; display: grid; align-content: start; gap: 0.6rem; width: min(100%, max((100dvh - 13.5rem) * 1.6, 28rem)); margin-inline: auto }
 
 .briefing { grid-area: briefing }
 h2 { font: 400 1.9rem/1.2 var(--font-heading) }
@@ -20,12 +20,13 @@ h2 small { display: block; font: 600 0.75rem var(--font-sans); letter-spacing: 0
   main { padding: 0.6rem 0.9rem 1.5rem }
   h1 { font-size: 1.05rem; letter-spacing: 0.08em }
   hgroup p { display: none }
-  .floor { grid-template: "briefing" "lane" "desk" / minmax(0, 1fr); gap: 0.5rem; padding-top: 0.5rem }
+  .floor { grid-template-columns: minmax(0, 1fr) 16.5rem; gap: 0.5rem 1rem; padding-top: 0.5rem }
   h2 { font-size: 1.15rem }
   h2 small { display: inline; margin-right: 0.3rem }
   .briefing p { margin: 0; font-size: 0.85rem; line-height: 1.35 }
 }
 
 @media (orientation: portrait) and (max-width: 60rem) {
+  .floor { grid-template: "briefing" "lane" "desk" / minmax(0, 1fr) }
   .lane { width: 100% }
 }

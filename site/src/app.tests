@@ -156,6 +156,10 @@ test "the page fits a phone, either way up" {
   (width, height) = each((360, 740), (740, 360))
   tab.resize(width, height)
   expect not tab.overflows_horizontally(css("html"))
+
+  // A finger on the plan can't scroll, so nearly all of the plan has to be in sight.
+  stage = tab.bounding_box(css(".stage"))
+  expect stage.y + stage.height * 0.95 <= F64(height)
 }
 
 test "nothing that's pressed at random breaks the page" {
