@@ -76,6 +76,15 @@ pub fn Ball.meet_door(edit self, edit door: Door, leaf: Line) -> Knock? {
   claim identical(door.fitting, old door.fitting) and door.angle == old door.angle
   claim if door.is_latched { old door.is_latched }
 
+  // What the bowler is told of a latch is true, and no latch gives without their being told.
+  claim if old door.is_latched and door.fitting.latch is some(strength) {
+    match result {
+      some(knock) if knock.answer == :latch_gave => not door.is_latched and knock.impact >= strength
+      some(knock) if knock.answer == :latch_held => door.is_latched and knock.impact < strength
+      else => door.is_latched
+    }
+  }
+
   // A ball that's on the wrong side of a shut door does nothing at all to it.
   spec side = (old door.fitting).side_of(leaf, old @place)
   claim if door.fitting.motion == :one_way and old door.is_shut() and side == :pull {
