@@ -1,4 +1,4 @@
-import test_tabs { css, open_tab, wait }
+import test_tabs { becomes_true, css, open_tab, wait }
 import ./playing { aim_shown, bowl, finish_shot, go_to, open_game, remark, rooms, score, take_aim }
 
 with test_tabs
@@ -109,9 +109,38 @@ test "the ring of a bang takes in the guest whom it woke, and not one who slept 
   bowl(tab, -1, 80)
 
   // The open door's middle is at (765, 254), which is 234 from one bed and 300 from the other.
-  reach =
-    tab.attribute(css("g:has(> .bang):not(g:has(> .bang) ~ *) > .bang"), "r")?.to_float() else 0.0
+  ring = "g:has(> .bang):not(g:has(> .bang) ~ *)"
+  expect tab.attribute(css(ring), "transform") == "translate(765,253.7)"
+  reach = tab.attribute(css("{ring} > .bang"), "r")?.to_float() else 0.0
   expect 234.0 < reach < 300.0
+}
+
+test "a ball that rolls into a sleeper's room wakes them, and serves nobody" {
+  tab = open_game()
+  bowl(tab, 41, 45)
+  expect score(tab) == ["0 of 2", "1 par 2", "1"] and rooms(tab, "woken") == ["104"]
+}
+
+test "a door's arc runs clockwise or not, as the door does, from its doorway to its stop" {
+  tab = open_game()
+  arcs = [
+    "M720,255 L720,345 A90,90 0 0 0 720,345 A90,90 0 0 0 810,252.4 Z",
+    "M170,410 L250,410 A80,80 0 0 1 250,410 A80,80 0 0 1 167.7,490 Z",
+  ]
+
+  for arc in arcs { expect tab.count(css(".sweep path[d='{arc}']")) == 1 }
+}
+
+test "the ball is drawn on the mat, and then where it has rolled to" {
+  tab = open_game()
+  expect tab.attribute(css(".ball"), "transform") == "translate(90,300)"
+  take_aim(tab, 0, 20)
+  tab.click("Bowl")
+  expect becomes_true(5s, () => tab.count(css(".ball.spent")) == 1)
+
+  // The carpet stops a ball of this power in 172 units.
+  place = tab.attribute(css(".ball"), "transform") else ""
+  expect place.starts_with("translate(261.") and place.ends_with(",300)")
 }
 
 test "the impact that's promised is the impact that the latch gets" {
