@@ -1,6 +1,7 @@
 import ./door { Fitting }
 import ./geometry { Line }
-import ./night { Event, Night }
+import ./night { Night }
+import ./watching { crosses, watch_shot }
 
 type Level = Int where 0 <= it < 8
 
@@ -29,52 +30,41 @@ test "with the cords cut, no shot gets into a room that has a pull door" {
   }
 }
 
-fn crosses(a: Line, b: Line) -> Bool {
-  a.span().cross(b.from - a.from) * a.span().cross(b.to - a.from) < 0.0
-    and b.span().cross(a.from - b.from) * b.span().cross(a.to - b.from) < 0.0
-}
-
-// This watches a shot from outside, by the places of things, and shares no code with the
-// collisions.
-fn watch_shot(edit night: Night, aim: Aim) {
-  walls = night.plan.walls()
-  var events = List<Event>(), steps = 0
-  night.bowl(aim)
-  while night.phase != :ready {
-    (was_rolling, from) = (night.phase == :rolling, night.ball.place)
-    shut = night.doors.map(door => door.is_shut())
-    events.clear()
-    night.step(edit events)
-    steps += 1
-    expect steps < 240 * 15
-    if not was_rolling { continue }
-
-    travel = Line { from, to: night.ball.place }
-    expect not walls.any(wall => crosses(wall, travel))
-    for i, door in night.doors {
-      if not shut[i] or door.fitting.motion != :one_way or door.has_given() { continue }
-      if door.is_shut() {
-        expect not crosses(door.fitting.doorway, travel)
-      } else if not events.has(:tug(i)) {
-        // The ball that opened it is further from where the door swings to than the doorway is.
-        swung = door.fitting.leaf_at(0.5).span() - door.fitting.leaf_at(-0.5).span()
-        expect (night.ball.place - door.fitting.doorway.from).dot(swung) < 0.0
-      }
-    }
-  }
-}
-
-test "every shot ends, and passes no wall or shut door" (level: Level, first: Aim, second: Aim) {
+test "every shot ends, and passes no wall, door or palm" (level: Level, first: Aim, second: Aim) {
   var night = Night(floors[level].plan)
-  watch_shot(edit night, first)
-  watch_shot(edit night, second)
+  _ = watch_shot(edit night, first)
+  _ = watch_shot(edit night, second)
 }
 
 test "nor does the hardest shot at any angle" {
   var night = Night(floors[each(0..8)].plan)
   for degrees in -69..=69 by 3 {
     if night.is_over() { night = Night(night.plan) }
-    watch_shot(edit night, shot(F64(degrees), 100))
+    _ = watch_shot(edit night, shot(F64(degrees), 100))
+  }
+}
+
+// Random shots seldom break a latch, so this starts with the shots that do.
+test "nor does a shot that meets a latched door which has fallen open" {
+  (level, shots) = each((2, 3), (5, 1), (7, 1))
+  var opened = Night(floors[level].plan), knocks = 0
+  for aim in floors[level].route[..shots] { _ = opened.play(aim) }
+  expect not opened.doors.any(door => door.is_latched)
+
+  for degrees in -69..=69 by 3 {
+    var night = copy opened
+    events = watch_shot(edit night, shot(F64(degrees), 85))
+    knocks += events.count(event => event is :knock(door, _) and opened.doors[door].has_given())
+  }
+
+  expect knocks > 0
+}
+
+test "nor does a shot into a revolving door" {
+  var night = Night(floors[each(4, 7)].plan)
+  for degrees in -20..=20 {
+    if night.is_over() { night = Night(night.plan) }
+    _ = watch_shot(edit night, shot(F64(degrees), 70 + degrees))
   }
 }
 

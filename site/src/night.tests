@@ -1,6 +1,7 @@
 import ./door { Answer, Fitting }
 import ./geometry { area, line, point }
 import ./plan { Room }
+import ./watching { watch_shot }
 
 const push_door = Fitting { doorway: line(400, 55, 400, 145), turn: :counterclockwise }
 const pull_door = Fitting { ..push_door, turn: :clockwise }
@@ -90,4 +91,21 @@ test "a hit on a linked door swings the pull door open, and its spring shuts it 
   }
 
   expect events.has(:tug(0)) and widest > 1.0 and night.doors[0].is_shut()
+}
+
+test "a latched door that has fallen open turns the ball back, from either side" {
+  // This falls open along the corridor, from (250, 150) to (350, 150).
+  latched = Fitting { doorway: line(250, 150, 250, 50), turn: :clockwise, latch: 10, weight: 4.0 }
+  var night = corridor([push_door, latched])
+  expect first_answer(night.play(straight(40))) == :latch_gave and night.doors[1].angle == 1.6
+
+  // The second of these comes at it off the wall.
+  (degrees, answer) = each((8.0, Answer.solid), (22.0, Answer.swung))
+  expect first_answer(watch_shot(edit night, Aim { degrees, power: 50 })) == answer
+}
+
+test "a palm turns the ball back" {
+  var night = Night(Plan { ..corridor([push_door]).plan, palms: [point(200, 100)] })
+  events = watch_shot(edit night, straight(40))
+  expect events.first() is some(:bump(_)) and first_answer(events) is none
 }

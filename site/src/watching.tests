@@ -1,0 +1,72 @@
+// Watches a shot from outside, by the places of things. It shares no code with the collisions.
+import ./ball { Aim }
+import ./door { Door }
+import ./geometry { Line, Vector }
+import ./night { Event, Night }
+
+// The ball's radius is 12, and a palm's is 20. A ball that's squeezed between two things sinks a
+// little way into one of them.
+const least_gap = 10.0
+const least_palm_gap = 30.0
+
+pub fn crosses(a: Line, b: Line) -> Bool {
+  side(a, b.from) * side(a, b.to) < 0.0 and side(b, a.from) * side(b, a.to) < 0.0
+}
+
+fn side(line: Line, place: Vector) -> F64 { line.span().cross(place - line.from) }
+
+fn is_beside(line: Line, place: Vector) -> Bool {
+  (place - line.from).dot(line.span()) > 0.0 and (place - line.to).dot(line.span()) < 0.0
+}
+
+fn gap(line: Line, place: Vector) -> F64 {
+  if is_beside(line, place) { return side(line, place).abs() / line.length() }
+  min(place.distance_to(line.from), place.distance_to(line.to))
+}
+
+fn leaves(door: Door) -> List<Line> { List.filled_by(door.leaf_count(), number => door.leaf(number)) }
+
+// The ball doesn't overlap any leaf of the door, and hasn't changed sides with one.
+fn expect_not_through(door: Door, earlier: Door, travel: Line) {
+  doorway = door.fitting.doorway
+  if doorway.from.distance_to(travel.to) > doorway.length() + least_gap { return }
+  for leaf in leaves(door) {
+    expect gap(leaf, travel.to) > least_gap
+
+    // Revolving wings swap numbers as they go round, so each is taken to be the nearest one.
+    was = leaves(earlier).min_by(other => other.to.distance_to(leaf.to)) else panic("no leaves")
+    expect not (is_beside(leaf, travel.to) and side(was, travel.from) * side(leaf, travel.to) < 0.0)
+  }
+}
+
+// Bowls a ball, and returns all that happened.
+pub fn watch_shot(edit night: Night, aim: Aim) -> List<Event> {
+  walls = night.plan.walls()
+  var events = List<Event>(), steps = 0
+  night.bowl(aim)
+  while night.phase != :ready {
+    (was_rolling, from, seen) = (night.phase == :rolling, night.ball.place, events.size)
+    earlier = copy night.doors
+    night.step(edit events)
+    steps += 1
+    expect steps < 240 * 15
+    if not was_rolling { continue }
+
+    travel = Line { from, to: night.ball.place }
+    expect walls.all(wall => gap(wall, travel.to) > least_gap and not crosses(wall, travel))
+    expect night.plan.palms.all(palm => palm.distance_to(travel.to) > least_palm_gap)
+    for i, door in night.doors {
+      expect_not_through(door, earlier[i], travel)
+      if not earlier[i].is_shut() or door.fitting.motion != :one_way or door.has_given() { continue }
+      if door.is_shut() {
+        expect not crosses(door.fitting.doorway, travel)
+      } else if not events[seen..].has(:tug(i)) {
+        // The ball that opened it is further from where the door swings to than the doorway is.
+        swung = door.fitting.leaf_at(0.5).span() - door.fitting.leaf_at(-0.5).span()
+        expect (night.ball.place - door.fitting.doorway.from).dot(swung) < 0.0
+      }
+    }
+  }
+
+  events
+}
