@@ -90,14 +90,40 @@ pub fn Door.leaf_count(self) -> Int {
 
 pub fn Door.leaf(self, index: Int) -> Line { @fitting.leaf_at(@angle + F64(index) * pi / 2.0) }
 
+// The door's spin once its spring and damper have worked on it for `seconds`.
+fn Door.sprung_spin(self, seconds: F64) -> F64 {
+  @spin + (@fitting.spring * (@spring_target() - @angle) - @fitting.damping * @spin) * seconds
+}
+
+// Within `seconds`, the door runs into its stop, its back stop or its frame.
+pub spec fn Door.meets_stop(self, seconds: F64) -> Bool {
+  unchecked = @angle + @sprung_spin(seconds) * seconds
+  @fitting.motion != :revolving
+    and not @is_at_rest()
+    and not (@fitting.back_stop() < unchecked < @fitting.stop)
+}
+
+pub spec fn Door.tip_speed(self, seconds: F64) -> F64 {
+  @sprung_spin(seconds).abs() * @fitting.doorway.length()
+}
+
 // Moves the door on by `seconds`. Returns the speed at which its tip banged into the stop or the
 // frame, which is 0 if it didn't.
 pub fn Door.swing(edit self, seconds: F64) -> F64 {
   claim @is_latched == old @is_latched and identical(@fitting, old @fitting)
   claim if old @is_at_rest() { identical(self, old self) and result == 0.0 }
 
+  // Every stop bangs alike, with the whole speed of the tip, and nothing else bangs.
+  claim if old @meets_stop(seconds) {
+    identical(result, old @tip_speed(seconds))
+  } else {
+    not (result > 0.0)
+  }
+
+  claim if result > 0.0 { @angle == @fitting.stop or @angle == @fitting.back_stop() }
+
   if @is_at_rest() { return 0.0 }
-  @spin += (@fitting.spring * (@spring_target() - @angle) - @fitting.damping * @spin) * seconds
+  @spin = @sprung_spin(seconds)
   bang = @turn_to(@angle + @spin * seconds)
   if (@angle - @resting_angle()).abs() < 0.01 and @spin.abs() < 0.1 {
     @angle = @resting_angle()
@@ -168,6 +194,13 @@ pub fn Door.strike(edit self, blow: Blow) -> Rebound {
 
   claim (result.answer == :latch_gave) == (old @is_latched and not @is_latched)
 
+  // A door that's free to open yields to any push, and a blow that's refused changes nothing.
+  claim if blow.side == :push and not old @is_latched and @angle < @fitting.stop {
+    result.answer == :swung and not (@spin < old @spin)
+  }
+
+  claim result.answer is :swung | :latch_gave or identical(self, old self)
+
   full_kick = blow.speed * (1.0 + liveliness)
   if @refusal(blow) is some(answer) { return Rebound { answer, kick: full_kick } }
   if @is_latched {
@@ -214,6 +247,8 @@ fn Door.yield_to(edit self, blow: Blow, full_kick: F64) -> F64 {
 pub fn Door.tug(edit self, spin: F64) -> Bool {
   claim @angle == old @angle and identical(@fitting, old @fitting)
   claim if old @is_latched { identical(self, old self) } else { not @is_latched }
+  claim result == (not @is_latched and spin > 0.0 and spin > old @spin)
+  claim if result { @spin == spin } else { identical(self, old self) }
 
   if @is_latched or not (spin > max(@spin, 0.0)) { return false }
   @spin = spin

@@ -70,6 +70,28 @@ test "a swing door opens from either side" {
   expect play_out(edit door).0 == 1.6 and door.is_shut()
 }
 
+test "a swing door bangs as hard on its back stop as on its front one" {
+  var pushed = Door(Fitting { ..plain, motion: :two_way }), pulled = copy pushed, loudest = 0.0
+  _ = pushed.strike(blow(:push, 900.0))
+  _ = pulled.strike(blow(:pull, 900.0))
+  for _ in 0..240 {
+    bang = pushed.swing(tick)
+    expect pulled.swing(tick) == bang and pulled.angle == -pushed.angle
+    loudest = max(loudest, bang)
+  }
+
+  // The blow sets it turning at 25 radians a second, and the damper takes 8 of those on the way.
+  expect loudest.is_near(17.0 * 90.0, 90.0)
+}
+
+test "a revolving door has four wings, at right angles" {
+  door = Door(Fitting { ..plain, motion: :revolving, stop: pi / 4.0 })
+  expect door.leaf_count() == 4
+  for number, tip in [point(0, 90), point(90, 0), point(0, -90), point(-90, 0)] {
+    expect door.leaf(number).from == point(0, 0) and door.leaf(number).to.distance_to(tip) < 0.001
+  }
+}
+
 test "a revolving door goes round without a bang" {
   var door = Door(Fitting { ..plain, motion: :revolving, stop: pi / 4.0 })
   _ = door.strike(blow(each(Side.push, Side.pull), 900.0))
