@@ -21,7 +21,9 @@ pub type Ledger { pub readonly entries: List<Entry> }
 
 pub fn Ledger.new(rooms: [Room]) -> Ledger {
   claim result.entries.size == rooms.size
-  claim every entry in result.entries { entry.status is :waiting | :asleep }
+  claim every i, entry in result.entries {
+    identical(entry.room, rooms[i]) and entry.status is :waiting | :asleep
+  }
 
   Ledger {
     entries: rooms.map(room => Entry {

@@ -43,8 +43,24 @@ pub type Night {
   pub readonly phase: Phase = :ready,
   pause: F64 = 0.0,
 }
+  // The doors and the guests are the plan's, in its order.
+  claim @doors.size == @plan.doors.size
+    and every i, door in @doors { identical(door.fitting, @plan.doors[i]) }
+  claim @ledger.entries.size == @plan.rooms.size
+    and every i, entry in @ledger.entries { identical(entry.room, @plan.rooms[i]) }
+  // Whenever a ball is put out, it's on the mat and every door is still. A door whose latch has
+  // given is wide open, and any other is shut.
+  claim if @phase == :ready {
+    identical(@ball, Ball { place: @plan.start }) and every door in @doors {
+      door.spin == 0.0 and door.angle == (if door.has_given() { door.fitting.stop } else { 0.0 })
+    }
+  }
 
 pub fn Night.new(plan: Plan) -> Night {
+  claim identical(result.plan, plan) and result.phase == :ready and result.balls_bowled == 0
+  claim every door in result.doors { not door.has_given() }
+  claim every entry in result.ledger.entries { entry.status is :waiting | :asleep }
+
   Night {
     plan,
     walls: plan.walls(),
@@ -81,7 +97,7 @@ pub fn Night.bowl(edit self, aim: Aim) {
 // Moves everything on by one step, and adds what happened to `events`.
 pub fn Night.step(edit self, edit events: List<Event>) {
   claim @ledger.follows(old @ledger) and keeps_latches(@doors, old @doors)
-  claim @balls_bowled == old @balls_bowled
+  claim @balls_bowled == old @balls_bowled and identical(@plan, old @plan)
 
   // Nothing changes between shots.
   claim if old @phase == :ready { identical(self, old self) }
@@ -96,6 +112,9 @@ pub fn Night.step(edit self, edit events: List<Event>) {
 
 // Bowls a ball, and returns all that happens until the next can be bowled.
 pub fn Night.play(edit self, aim: Aim) -> List<Event> {
+  claim @phase == :ready
+  claim @ledger.follows(old @ledger) and keeps_latches(@doors, old @doors)
+
   var events = List<Event>()
   @bowl(aim)
   while @phase != :ready { @step(edit events) }
@@ -103,6 +122,8 @@ pub fn Night.play(edit self, aim: Aim) -> List<Event> {
 }
 
 fn Night.swing_doors(edit self, edit events: List<Event>) {
+  proved require @phase != :ready
+
   for edit door in @doors {
     speed = door.swing(step_seconds)
     if speed < softest_bang { continue }
@@ -113,6 +134,8 @@ fn Night.swing_doors(edit self, edit events: List<Event>) {
 }
 
 fn Night.roll(edit self, edit events: List<Event>) {
+  proved require @phase != :ready
+
   @ball.roll(step_seconds)
   for index in 0..@doors.size { @meet_door(index, edit events) }
 
@@ -132,6 +155,8 @@ fn Night.roll(edit self, edit events: List<Event>) {
 }
 
 fn Night.meet_door(edit self, index: Size, edit events: List<Event>) {
+  proved require @phase != :ready
+
   for number in 0..@doors[index].leaf_count() {
     leaf = @doors[index].leaf(number)
     knock = @ball.meet_door(edit @doors[index], leaf) else continue
@@ -141,6 +166,8 @@ fn Night.meet_door(edit self, index: Size, edit events: List<Event>) {
 }
 
 fn Night.pull_cord(edit self, index: Size, edit events: List<Event>) {
+  proved require @phase != :ready
+
   linked = @doors[index].fitting.cord else return
   spin = @doors[index].spin
 
@@ -151,6 +178,8 @@ fn Night.pull_cord(edit self, index: Size, edit events: List<Event>) {
 
 // A ball that has arrived glides to the guest. The next one is put out once all is still.
 fn Night.settle(edit self, room: Int?) {
+  proved require @phase != :ready
+
   target = room.map(index => @plan.rooms[index].spot()) else @ball.place
   @ball.place += (target - @ball.place) * (4.0 * step_seconds)
   @pause -= step_seconds

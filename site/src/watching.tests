@@ -24,7 +24,9 @@ fn gap(line: Line, place: Vector) -> F64 {
   min(place.distance_to(line.from), place.distance_to(line.to))
 }
 
-fn leaves(door: Door) -> List<Line> { List.filled_by(door.leaf_count(), number => door.leaf(number)) }
+fn leaves(door: Door) -> List<Line> {
+  List.filled_by(door.leaf_count(), number => door.leaf(number))
+}
 
 // The ball doesn't overlap any leaf of the door, and hasn't changed sides with one.
 fn expect_not_through(door: Door, earlier: Door, travel: Line) {
@@ -57,7 +59,10 @@ pub fn watch_shot(edit night: Night, aim: Aim) -> List<Event> {
     expect night.plan.palms.all(palm => palm.distance_to(travel.to) > least_palm_gap)
     for i, door in night.doors {
       expect_not_through(door, earlier[i], travel)
-      if not earlier[i].is_shut() or door.fitting.motion != :one_way or door.has_given() { continue }
+      if not earlier[i].is_shut() or door.fitting.motion != :one_way or door.has_given() {
+        continue
+      }
+
       if door.is_shut() {
         expect not crosses(door.fitting.doorway, travel)
       } else if not events[seen..].has(:tug(i)) {
