@@ -3,7 +3,9 @@ import ./ball { Aim, Ball, Knock }
 import ./door { Door }
 import ./geometry { Line, Vector }
 import ./ledger { Bang, Ledger }
-import ./plan { Plan }
+import ./plan { Plan, Room }
+
+part night_terms
 
 // Time goes in fixed steps, so a shot comes out the same on every screen. A step is short enough
 // that a ball can't jump a wall.
@@ -73,14 +75,6 @@ pub fn Night.new(plan: Plan) -> Night {
 pub fn Night.can_bowl(self) -> Bool { @phase == :ready and not @ledger.is_complete() }
 pub fn Night.is_over(self) -> Bool { @phase == :ready and @ledger.is_complete() }
 
-// These are the same doors, and no latch that had given has caught again.
-spec fn keeps_latches(doors: [Door], earlier: [Door]) -> Bool {
-  doors.size == earlier.size and every i in 0..doors.size {
-    identical(doors[i].fitting, earlier[i].fitting)
-      and (earlier[i].is_latched or not doors[i].is_latched)
-  }
-}
-
 // Sends a ball off, unless one is in play or there's nothing left to deliver.
 pub fn Night.bowl(edit self, aim: Aim) {
   // A new ball finds the doors and the ledger just as the last one left them.
@@ -98,9 +92,34 @@ pub fn Night.bowl(edit self, aim: Aim) {
 pub fn Night.step(edit self, edit events: List<Event>) {
   claim @ledger.follows(old @ledger) and keeps_latches(@doors, old @doors)
   claim @balls_bowled == old @balls_bowled and identical(@plan, old @plan)
+  claim adds_to(events, old events)
 
   // Nothing changes between shots.
   claim if old @phase == :ready { identical(self, old self) }
+
+  // A door bangs just when it slams, whether or not the ball is still in play.
+  claim reports_bangs(events, old events.size, @doors, old @doors)
+
+  // A sleeper is woken just by a bang within earshot or a ball in the room, and a guest who's
+  // waiting is served just by a ball in the room.
+  claim every i, before in old @ledger.entries {
+    is_startled = hears_bang(events, old events.size, before.room)
+    has_ball = old @phase == :rolling and @phase == :settling(i)
+    @ledger.entries[i].status == match before.status {
+      :asleep if has_ball or is_startled => :woken(@balls_bowled)
+      :waiting if has_ball => :served(@balls_bowled)
+      else => before.status
+    }
+  }
+
+  // A room takes in only a ball that touches its rug, and no ball rolls on over a rug.
+  claim if old @phase == :rolling {
+    match @phase {
+      :settling(some(room)) =>
+        0 <= room < @plan.rooms.size and @ball.touches(@plan.rooms[room].rug())
+      else => @phase != :ready and every room in @plan.rooms { not @ball.touches(room.rug()) }
+    }
+  }
 
   if @phase == :ready { return }
   @swing_doors(edit events)
@@ -123,21 +142,65 @@ pub fn Night.play(edit self, aim: Aim) -> List<Event> {
 
 fn Night.swing_doors(edit self, edit events: List<Event>) {
   proved require @phase != :ready
+  claim identical(self, Night { ..old self, doors: @doors, ledger: @ledger })
+  claim adds_to(events, old events)
+  claim keeps_latches(@doors, old @doors)
+  claim reports_bangs(events, old events.size, @doors, old @doors)
+  claim every i, before in old @ledger.entries {
+    is_woken = before.status == :asleep and hears_bang(events, old events.size, before.room)
+    @ledger.entries[i].status == (if is_woken { :woken(@balls_bowled) } else { before.status })
+  }
 
-  for edit door in @doors {
+  for done, edit door in @doors {
+    invariant adds_to(events, old events)
+    invariant @ledger.follows(old @ledger)
+    invariant every i in 0..done {
+      if is_slamming(old @doors[i]) {
+        any k in old events.size..events.size { is_bang_of(events[k], @doors[i], old @doors[i]) }
+      }
+    }
+
+    invariant every k in old events.size..events.size {
+      any i in 0..done { is_bang_of(events[k], @doors[i], old @doors[i]) }
+    }
+
+    invariant every i, before in old @ledger.entries {
+      is_woken = before.status == :asleep and hears_bang(events, old events.size, before.room)
+      @ledger.entries[i].status == (if is_woken { :woken(@balls_bowled) } else { before.status })
+    }
+
     speed = door.swing(step_seconds)
-    if speed < softest_bang { continue }
-    bang = Bang { place: door.leaf(0).at(0.5), reach: min(20.0 + speed / 4.0, longest_reach) }
+    if not (speed >= softest_bang) { continue }
+    bang = bang_of(door, speed)
     @ledger.hear(bang, @balls_bowled)
     events.push(:bang(bang))
   }
 }
 
+// What a door sounds like when it hits a stop with its tip at this speed.
+fn bang_of(door: Door, speed: F64) -> Bang {
+  Bang { place: door.leaf(0).at(0.5), reach: min(20.0 + speed / 4.0, longest_reach) }
+}
+
 fn Night.roll(edit self, edit events: List<Event>) {
-  proved require @phase != :ready
+  proved require @phase == :rolling
+  claim adds_to(events, old events) and is_quiet(events, old events.size)
+  claim keeps_angles(@doors, old @doors)
+  claim every i, before in old @ledger.entries {
+    @ledger.entries[i].status == match before.status {
+      :asleep if @phase == :settling(i) => :woken(@balls_bowled)
+      :waiting if @phase == :settling(i) => :served(@balls_bowled)
+      else => before.status
+    }
+  }
 
   @ball.roll(step_seconds)
-  for index in 0..@doors.size { @meet_door(index, edit events) }
+  for index in 0..@doors.size {
+    invariant adds_to(events, old events) and is_quiet(events, old events.size)
+    invariant keeps_angles(@doors, old @doors)
+
+    @meet_door(index, edit events)
+  }
 
   // The walls come last, so that a door can't squeeze the ball through one.
   var bump = 0.0
@@ -156,6 +219,8 @@ fn Night.roll(edit self, edit events: List<Event>) {
 
 fn Night.meet_door(edit self, index: Size, edit events: List<Event>) {
   proved require @phase != :ready
+  claim adds_to(events, old events) and is_quiet(events, old events.size)
+  claim keeps_angles(@doors, old @doors)
 
   for number in 0..@doors[index].leaf_count() {
     leaf = @doors[index].leaf(number)

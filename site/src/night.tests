@@ -109,3 +109,20 @@ test "a palm turns the ball back" {
   events = watch_shot(edit night, straight(40))
   expect events.first() is some(:bump(_)) and first_answer(events) is none
 }
+
+test "a door that slams into its frame after the ball has arrived still wakes the neighbor" {
+  var night = corridor([Fitting { ..push_door, stop: 3.0, spring: 60.0, damping: 0.5 }])
+  var events = List<Event>()
+  night.bowl(straight(70))
+  while night.phase == :rolling { night.step(edit events) }
+  expect night.ledger.entries.map(entry => entry.status) == [:served(1), :asleep]
+
+  while night.phase != :ready { night.step(edit events) }
+  bangs = events.filter_map(event => if event is :bang(bang) { some(bang.place) } else { none })
+  expect bangs == [point(400, 100)] and night.ledger.entries[1].status == :woken(1)
+}
+
+test "a bang carries further the faster the door, up to a limit" {
+  reaches = [90.0, 400.0, 1440.0, 5000.0].map(speed => bang_of(Door(push_door), speed).reach)
+  expect reaches == [42.5, 120.0, 380.0, 380.0]
+}
