@@ -1,5 +1,5 @@
 // How a ball is aimed, how it rolls, and how it rebounds from walls and doors.
-import ./door { Answer, Blow, Door, Lever, Speed, speed_per_point }
+import ./door { Answer, Blow, Door, Lever, Side, Speed, speed_per_point }
 import ./geometry { Area, Line, Vector, point }
 
 pub const radius = 12.0
@@ -69,7 +69,7 @@ pub fn Ball.meet_wall(edit self, wall: Line) -> F64 {
   @meet_post(wall.nearest_to(@place), half_thickness)
 }
 
-pub data Knock { place: Vector, impact: Int, answer: Answer }
+pub data Knock { place: Vector, side: Side, impact: Int, answer: Answer }
 
 // Collides with one leaf of a door, if the two touch and are closing.
 pub fn Ball.meet_door(edit self, edit door: Door, leaf: Line) -> Knock? {
@@ -103,5 +103,5 @@ pub fn Ball.meet_door(edit self, edit door: Door, leaf: Line) -> Knock? {
   blow = Blow { side: struck_side, lever, speed }
   rebound = door.strike(blow)
   @velocity += normal * rebound.kick
-  Knock { place: spot, impact: blow.impact(), answer: rebound.answer }
+  Knock { place: spot, side: struck_side, impact: blow.impact(), answer: rebound.answer }
 }

@@ -29,7 +29,7 @@ test "a fast ball that glances off a latch has too little impact, where a square
   var door = Door(latched)
   var glancing = Ball { place: point(-14, 45), velocity: point(270, 800) }
   expect glancing.meet_door(edit door, latched.doorway)
-    == Knock { place: point(0, 45), impact: 30, answer: :latch_held }
+    == Knock { place: point(0, 45), side: :push, impact: 30, answer: :latch_held }
 
   var square = Ball { place: point(-14, 45), velocity: point(450, 0) }
   expect square.meet_door(edit door, latched.doorway)?.answer == :latch_gave

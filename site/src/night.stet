@@ -1,6 +1,6 @@
 // One night's service on one floor: a ball at a time, until every order is delivered.
 import ./ball { Aim, Ball, Knock }
-import ./door { Door }
+import ./door { Door, Side }
 import ./geometry { Line, Vector }
 import ./ledger { Bang, Ledger }
 import ./plan { Plan, Room }
@@ -226,18 +226,20 @@ fn Night.meet_door(edit self, index: Size, edit events: List<Event>) {
     leaf = @doors[index].leaf(number)
     knock = @ball.meet_door(edit @doors[index], leaf) else continue
     events.push(:knock(index, knock))
-    if knock.answer is :swung | :latch_gave { @pull_cord(index, edit events) }
+    if knock.answer is :swung | :latch_gave { @pull_cord(index, knock.side, edit events) }
   }
 }
 
-fn Night.pull_cord(edit self, index: Size, edit events: List<Event>) {
+fn Night.pull_cord(edit self, index: Size, side: Side, edit events: List<Event>) {
   proved require @phase != :ready
 
   linked = @doors[index].fitting.cord else return
   spin = @doors[index].spin
 
-  // The cord goes slack when a one-way door is knocked toward shut.
-  pull = if @doors[index].fitting.motion == :one_way { spin } else { spin.abs() }
+  // The cord goes slack when a one-way door is knocked toward shut, or is still closing.
+  is_one_way = @doors[index].fitting.motion == :one_way
+  if is_one_way and side == :pull { return }
+  pull = if is_one_way { spin } else { spin.abs() }
   if @doors[linked].tug(min(pull * cord_gearing, fastest_tug)) { events.push(:tug(linked)) }
 }
 

@@ -1,4 +1,5 @@
-import ./door { Answer, Fitting }
+import math { pi }
+import ./door { Answer, Blow, Fitting, Motion, Side }
 import ./geometry { area, line, point }
 import ./plan { Room }
 import ./watching { watch_shot }
@@ -125,4 +126,40 @@ test "a door that slams into its frame after the ball has arrived still wakes th
 test "a bang carries further the faster the door, up to a limit" {
   reaches = [90.0, 400.0, 1440.0, 5000.0].map(speed => bang_of(Door(push_door), speed).reach)
   expect reaches == [42.5, 120.0, 380.0, 380.0]
+}
+
+// Whether the cord is pulled when a ball hits one side of a linked door that's ajar and turning.
+fn is_tugged(motion: Motion, spin: F64, side: Side) -> Bool {
+  doorway = line(150, 55, 150, 145)
+  linked = Fitting { doorway, turn: :counterclockwise, motion, weight: 20.0, cord: 0 }
+  var night = corridor([pull_door, linked]), events = List<Event>()
+  night.bowl(straight(50))
+
+  edit door = night.doors[1]
+  _ = door.tug(1.0)
+  _ = door.swing(0.1)
+  while door.spin > spin {
+    _ = door.strike(Blow { side: :pull, lever: 90.0, speed: 10.0 })
+  }
+
+  _ = door.tug(spin)
+
+  // The ball rolls square into the middle of the leaf.
+  leaf = door.leaf(0)
+  toward = leaf.span().turned(if side == :push { -pi / 2.0 } else { pi / 2.0 }).with_length(1.0)
+  night.ball = Ball { place: leaf.at(0.5) - toward * 14.0, velocity: toward * 300.0 }
+  night.step(edit events)
+  expect first_answer(events) == :swung and night.doors[0].is_shut() != events.has(:tug(0))
+  events.has(:tug(0))
+}
+
+expect is_tugged(:one_way, 0.0, :push)
+expect is_tugged(:two_way, 0.0, :push) and is_tugged(:two_way, 0.0, :pull)
+
+test "a cord is slack when its one-way door is knocked toward shut, even if that only slows it" {
+  expect not is_tugged(:one_way, each(0.0, 2.0), :pull)
+}
+
+test "a cord is slack when its one-way door is pushed, but goes on closing" {
+  expect not is_tugged(:one_way, -2.0, :push)
 }
