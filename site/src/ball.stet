@@ -91,6 +91,13 @@ pub fn Ball.meet_door(edit self, edit door: Door, leaf: Line) -> Knock? {
     identical(door, old door)
   }
 
+  // A knock says which side the ball was on, and only a knock that moved the door changes it.
+  claim match result {
+    some(knock) =>
+      knock.side == side and (knock.answer is :swung | :latch_gave or identical(door, old door))
+    none => identical(door, old door)
+  }
+
   struck_side = door.fitting.side_of(leaf, @place)
   spot = leaf.nearest_to(@place)
   normal = try @clear_of(spot, half_thickness)

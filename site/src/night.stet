@@ -1,6 +1,6 @@
 // One night's service on one floor: a ball at a time, until every order is delivered.
 import ./ball { Aim, Ball, Knock }
-import ./door { Door, Side }
+import ./door { Door, Fitting, Side }
 import ./geometry { Line, Vector }
 import ./ledger { Bang, Ledger }
 import ./plan { Plan, Room }
@@ -97,6 +97,16 @@ pub fn Night.step(edit self, edit events: List<Event>) {
   // Nothing changes between shots.
   claim if old @phase == :ready { identical(self, old self) }
 
+  // A shut door opens only for a push from its right side, or for one on the door that holds its
+  // cord. A latch gives just when it's pushed with an impact of its strength or more.
+  claim opens_for_cause(events, old events.size, self, old @doors)
+  claim gives_by_impact(events, old events.size, @doors, old @doors)
+
+  // Only a ball in play knocks on a door, or opens one.
+  claim if old @phase != :rolling {
+    every k in old events.size..events.size { events[k] is :bang(_) }
+  }
+
   // A door bangs just when it slams, whether or not the ball is still in play.
   claim reports_bangs(events, old events.size, @doors, old @doors)
 
@@ -144,7 +154,12 @@ fn Night.swing_doors(edit self, edit events: List<Event>) {
   proved require @phase != :ready
   claim identical(self, Night { ..old self, doors: @doors, ledger: @ledger })
   claim adds_to(events, old events)
-  claim keeps_latches(@doors, old @doors)
+  claim every k in old events.size..events.size { events[k] is :bang(_) }
+  claim every i, before in old @doors {
+    @doors[i].is_latched == before.is_latched
+      and (if before.is_at_rest() { identical(@doors[i], before) })
+  }
+
   claim reports_bangs(events, old events.size, @doors, old @doors)
   claim every i, before in old @ledger.entries {
     is_woken = before.status == :asleep and hears_bang(events, old events.size, before.room)
@@ -186,6 +201,8 @@ fn Night.roll(edit self, edit events: List<Event>) {
   proved require @phase == :rolling
   claim adds_to(events, old events) and is_quiet(events, old events.size)
   claim keeps_angles(@doors, old @doors)
+  claim opens_for_cause(events, old events.size, self, old @doors)
+  claim gives_by_impact(events, old events.size, @doors, old @doors)
   claim every i, before in old @ledger.entries {
     @ledger.entries[i].status == match before.status {
       :asleep if @phase == :settling(i) => :woken(@balls_bowled)
@@ -198,6 +215,8 @@ fn Night.roll(edit self, edit events: List<Event>) {
   for index in 0..@doors.size {
     invariant adds_to(events, old events) and is_quiet(events, old events.size)
     invariant keeps_angles(@doors, old @doors)
+    invariant opens_for_cause(events, old events.size, self, old @doors)
+    invariant gives_by_impact(events, old events.size, @doors, old @doors)
 
     @meet_door(index, edit events)
   }
@@ -221,8 +240,15 @@ fn Night.meet_door(edit self, index: Size, edit events: List<Event>) {
   proved require @phase != :ready
   claim adds_to(events, old events) and is_quiet(events, old events.size)
   claim keeps_angles(@doors, old @doors)
+  claim opens_for_cause(events, old events.size, self, old @doors)
+  claim gives_by_impact(events, old events.size, @doors, old @doors)
 
   for number in 0..@doors[index].leaf_count() {
+    invariant adds_to(events, old events) and is_quiet(events, old events.size)
+    invariant keeps_angles(@doors, old @doors)
+    invariant opens_for_cause(events, old events.size, self, old @doors)
+    invariant gives_by_impact(events, old events.size, @doors, old @doors)
+
     leaf = @doors[index].leaf(number)
     knock = @ball.meet_door(edit @doors[index], leaf) else continue
     events.push(:knock(index, knock))
@@ -232,6 +258,14 @@ fn Night.meet_door(edit self, index: Size, edit events: List<Event>) {
 
 fn Night.pull_cord(edit self, index: Size, side: Side, edit events: List<Event>) {
   proved require @phase != :ready
+
+  // A one-way door pulls its cord only while it's opening, and nothing else is moved.
+  spec holder = old @doors[index]
+  claim if holder.fitting.motion == :one_way and (side == :pull or holder.spin <= 0.0) {
+    identical(self, old self) and identical(events, old events)
+  }
+
+  claim every i, before in old @doors { holder.fitting.cord == i or identical(@doors[i], before) }
 
   linked = @doors[index].fitting.cord else return
   spin = @doors[index].spin

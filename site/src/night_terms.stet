@@ -53,3 +53,43 @@ spec fn hears_bang(events: [Event], first: Size, room: Room) -> Bool {
 spec fn is_quiet(events: [Event], first: Size) -> Bool {
   every k in first..events.size { events[k] is not :bang(_) }
 }
+
+// This knock moved the door, and wasn't a blow to the wrong side of a one-way door.
+spec fn drives(knock: Knock, fitting: Fitting) -> Bool {
+  knock.answer is :swung | :latch_gave and (fitting.motion != :one_way or knock.side == :push)
+}
+
+// This is a knock that drove either door `index` or a door that holds its cord.
+spec fn may_open(event: Event, index: Int, fittings: [Fitting]) -> Bool {
+  :knock(struck, knock) = event else return false
+  0 <= struck < fittings.size
+    and drives(knock, fittings[struck])
+    and (struck == index or fittings[struck].cord == index)
+}
+
+// A door that was shut is shut still, unless a knock accounts for it. One whose latch had already
+// given falls open by itself.
+spec fn opens_for_cause(events: [Event], first: Size, night: Night, earlier: [Door]) -> Bool {
+  every i in 0..earlier.size {
+    if earlier[i].is_shut() and not earlier[i].has_given() and not night.doors[i].is_shut() {
+      any k in first..events.size { may_open(events[k], i, night.plan.doors) }
+    }
+  }
+}
+
+// This is a knock on the push side of door `index`, with an impact of its latch's strength or more.
+spec fn is_enough(event: Event, index: Int, fitting: Fitting) -> Bool {
+  :knock(struck, knock) = event else return false
+  strength = fitting.latch else return false
+  struck == index and knock.side == :push and knock.impact >= strength
+}
+
+// Of the latches that held, just those have given that took such a knock.
+spec fn gives_by_impact(events: [Event], first: Size, doors: [Door], earlier: [Door]) -> Bool {
+  every i in 0..earlier.size {
+    if earlier[i].is_latched {
+      was_forced = any k in first..events.size { is_enough(events[k], i, earlier[i].fitting) }
+      doors[i].is_latched != was_forced
+    }
+  }
+}
