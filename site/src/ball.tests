@@ -47,3 +47,17 @@ test "a collision with a door never makes energy" (x: i8, y: i8, along: u8, is_b
   inertia = 0.5 * 90.0 * 90.0 / 3.0
   expect ball.speed().powi(2) + inertia * door.spin.powi(2) <= before + 0.001
 }
+
+test "a ball that leaves the hand square into a door has its power as its impact" {
+  power = each(10..=100)
+  var door = Door(latched), ball = Ball.bowled(point(-14, 45), Aim { degrees: 0.0, power })
+  knock = ball.meet_door(edit door, latched.doorway) else panic("the ball missed")
+  expect knock.impact == power and door.is_latched == (power < 50)
+}
+
+test "a ball touches a rug from its own radius away" {
+  rug = Area { left: 0.0, top: 0.0, right: 100.0, bottom: 100.0 }
+  outward = each(point(1, 0), point(-1, 0), point(0, 1), point(0, -1))
+  expect Ball { place: rug.middle() + outward * 62.0 }.touches(rug)
+  expect not Ball { place: rug.middle() + outward * 62.1 }.touches(rug)
+}

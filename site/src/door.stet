@@ -170,7 +170,12 @@ pub type Speed = F64 where 0.0 < it <= 10_000.0
 pub data Blow { side: Side, lever: Lever, speed: Speed }
 
 // A glancing blow has little impact, however fast the ball is rolling.
-pub fn Blow.impact(self) -> Int { (@speed / speed_per_point).to_int_clamped(0, 10_000) }
+pub fn Blow.impact(self) -> Int {
+  // It's rounded down, so a latch never gives to a blow that falls just short.
+  claim F64(result) <= @speed / speed_per_point < F64(result + 1)
+
+  (@speed / speed_per_point).to_int_clamped(0, 10_000)
+}
 
 pub type Answer = swung | solid | wrong_side | latch_held | latch_gave
 

@@ -1,7 +1,8 @@
+import math { pi }
 import ./door { Fitting }
-import ./geometry { Line }
+import ./geometry { Line, edges }
 import ./night { Night }
-import ./watching { crosses, watch_shot }
+import ./watching { crosses, gap, watch_shot }
 
 type Level = Int where 0 <= it < 8
 
@@ -70,13 +71,35 @@ test "nor does a shot into a revolving door" {
 
 test "no door can swing through a wall" {
   plan = floors[each(0..8)].plan
+  walls = plan.walls()
   for fitting in plan.doors {
-    for tenth in 1..=10 {
-      for angle in [fitting.stop, fitting.back_stop()] {
-        leaf = fitting.leaf_at(angle * F64(tenth) / 10.0)
+    ends = if fitting.motion == :revolving {
+      [pi, -pi]
+    } else {
+      [fitting.stop, fitting.back_stop()]
+    }
+
+    for hundredth in 1..=100 {
+      for angle in ends {
+        leaf = fitting.leaf_at(angle * F64(hundredth) / 100.0)
         past_hinge = Line { from: leaf.at(0.05), to: leaf.at(0.999) }
-        expect not plan.walls().any(wall => crosses(wall, past_hinge))
+        expect not walls.any(wall => crosses(wall, past_hinge))
       }
+    }
+  }
+}
+
+// The watcher takes the plan's word for where the walls are, so it wouldn't miss one that's left
+// out.
+test "every outline on the plan is wall, except where a door hangs" {
+  plan = floors[each(0..8)].plan
+  walls = plan.walls()
+  outlines = [plan.hall] + plan.closets + plan.rooms.map(room => room.area.corners())
+  for edge in outlines.flat_map(corners => edges(corners)) + plan.partitions {
+    for part in 0..40 {
+      place = edge.at((F64(part) + 0.5) / 40.0)
+      is_doorway = plan.doors.any(fitting => gap(fitting.doorway, place) < 1.0)
+      expect is_doorway or walls.any(wall => gap(wall, place) < 0.001)
     }
   }
 }

@@ -163,3 +163,24 @@ test "a cord is slack when its one-way door is knocked toward shut, even if that
 test "a cord is slack when its one-way door is pushed, but goes on closing" {
   expect not is_tugged(:one_way, -2.0, :push)
 }
+
+test "the blow that breaks a latch pulls that door's cord, and one that's held doesn't" {
+  doorway = line(150, 55, 150, 145)
+  linked = Fitting { doorway, turn: :counterclockwise, weight: 8.0, latch: 50, cord: 0 }
+  var night = corridor([pull_door, linked]), events = List<Event>()
+  expect not night.play(straight(40)).has(:tug(0))
+
+  night.bowl(straight(70))
+  while night.doors[1].is_latched { night.step(edit events) }
+  expect events.last() == :tug(0)
+}
+
+test "a door bangs if its tip is moving at 90 or more" {
+  var night = corridor([Fitting { ..push_door, stop: 0.1, spring: 0.0, damping: 0.0 }])
+  var events = List<Event>()
+  tip_speed = each(89.9, 90.1)
+  night.bowl(straight(10))
+  _ = night.doors[0].tug(tip_speed / 90.0)
+  for _ in 0..30 { night.step(edit events) }
+  expect night.doors[0].spin < 0.0 and events.size == (if tip_speed > 90.0 { 1 } else { 0 })
+}

@@ -19,7 +19,7 @@ fn is_beside(line: Line, place: Vector) -> Bool {
   (place - line.from).dot(line.span()) > 0.0 and (place - line.to).dot(line.span()) < 0.0
 }
 
-fn gap(line: Line, place: Vector) -> F64 {
+pub fn gap(line: Line, place: Vector) -> F64 {
   if is_beside(line, place) { return side(line, place).abs() / line.length() }
   min(place.distance_to(line.from), place.distance_to(line.to))
 }
