@@ -87,6 +87,17 @@ test "a floor that's left, even in the middle of a shot, goes on where it was" {
   expect rooms(tab, "served") == ["101"]
 }
 
+test "a floor that's left between shots keeps its latches and its ledger" {
+  tab = open_game()
+  go_to(tab, 3)
+  bowl(tab, 0, 85)
+  bowl(tab, 0, 65)
+  go_to(tab, 6)
+  expect tab.texts(css(".latch text")) == ["55"]
+  go_to(tab, 3)
+  expect tab.texts(css(".latch text")) == ["45"] and score(tab) == ["1 of 2", "2 par 4", "0"]
+}
+
 test "the ledger counts a guest once, though the door bangs on three balls" {
   tab = open_game()
   expect score(tab) == ["0 of 2", "0 par 2", "0"]

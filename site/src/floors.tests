@@ -8,6 +8,9 @@ type Level = Int where 0 <= it < 8
 
 expect floors.size == 8
 
+// Best scores are kept by title, so two floors with one title would share their stars.
+expect Set.of(floors.map(floor => floor.title)).size == floors.size
+
 fn is_clean_run(floor: Floor, shots: [Aim]) -> Bool {
   var night = Night(floor.plan)
   for aim in shots { _ = night.play(aim) }

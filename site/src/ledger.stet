@@ -39,10 +39,18 @@ pub fn Ledger.served(self) -> Size { @entries.count(entry => entry.status is :se
 pub fn Ledger.woken(self) -> Size {
   claim result <= @entries.count(entry => entry.room.order is none)
 
+  // Each sleeper is either still asleep or counted, once.
+  claim result + @entries.count(entry => entry.status == :asleep)
+    == @entries.count(entry => entry.room.order is none)
+
   @entries.count(entry => entry.status is :woken(_))
 }
 
-pub fn Ledger.is_complete(self) -> Bool { @entries.all(entry => entry.status != :waiting) }
+pub fn Ledger.is_complete(self) -> Bool {
+  claim result == every entry in @entries { entry.room.order is none or entry.status is :served(_) }
+
+  @entries.all(entry => entry.status != :waiting)
+}
 
 // The same guests are listed, and whoever had been served or woken has the same entry.
 pub spec fn Ledger.follows(self, earlier: Ledger) -> Bool {

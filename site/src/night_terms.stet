@@ -3,7 +3,7 @@
 part of night
 
 // These are the same doors, and no latch that had given has caught again.
-spec fn keeps_latches(doors: [Door], earlier: [Door]) -> Bool {
+pub spec fn keeps_latches(doors: [Door], earlier: [Door]) -> Bool {
   doors.size == earlier.size and every i in 0..doors.size {
     identical(doors[i].fitting, earlier[i].fitting)
       and (earlier[i].is_latched or not doors[i].is_latched)

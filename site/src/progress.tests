@@ -1,5 +1,5 @@
-import test_tabs { BrowserTab, css }
-import ./playing { bowl, go_to, open_game, remark, score }
+import test_tabs { BrowserTab, becomes_true, css }
+import ./playing { bowl, go_to, open_game, remark, score, take_aim }
 
 with test_tabs
 
@@ -71,6 +71,20 @@ test "the whole hotel can be played through its controls" {
   }
 
   expect lift_stars(tab) == [3, 3, 3, 3, 3, 3, 3, 3]
+  tab.reload()
+  expect tab.texts(css("h2")) == ["Floor 1 Push"] and lift_stars(tab) == [3, 3, 3, 3, 3, 3, 3, 3]
+}
+
+test "two tabs that finish floors at the same time keep each other's stars" {
+  (first, second) = (open_game(), open_game())
+  go_to(first, 4)
+  take_aim(first, -2, 80)
+  go_to(second, 7)
+  take_aim(second, -0.5, 93)
+  for tab in [first, second] { tab.click("Bowl") }
+  expect becomes_true(15s, () => not card(first).is_empty() and not card(second).is_empty())
+
+  for tab in [first, second, open_game()] { expect lift_stars(tab) == [0, 0, 0, 3, 0, 0, 3, 0] }
 }
 
 test "the game goes on when what's saved is unreadable, or nothing can be saved" {

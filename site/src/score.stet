@@ -33,6 +33,11 @@ pub fn Records.enter(edit self, title: Str, par: Int, score: Score) {
   claim @stars(title, par) == max(old @stars(title, par), score.stars(par))
   claim every other, best in old @best { other == title or @best.get(other) == best }
 
+  // Nor is a score kept that nobody made.
+  claim every other, best in @best {
+    (old @best).get(other) == best or (other == title and best == score)
+  }
+
   if @best.get(title) is some(best) and not score.beats(best, par) { return }
   @best[title] = score
 }

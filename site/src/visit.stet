@@ -4,7 +4,7 @@ import ./ball { Aim }
 import ./floors { Floor }
 import ./forecast { extend_path }
 import ./geometry { Vector }
-import ./night { Event, Night }
+import ./night { Event, Night, keeps_latches }
 import ./remarks
 
 pub type Visit {
@@ -28,6 +28,8 @@ pub fn Visit.remark(self) -> Text {
 }
 
 pub fn Visit.bowl(edit self) {
+  claim identical(@night.doors, old @night.doors) and identical(@night.ledger, old @night.ledger)
+
   if not @night.can_bowl() { return }
   @history.record(@night)
   @trail = [@night.ball.place]
@@ -37,6 +39,9 @@ pub fn Visit.bowl(edit self) {
 }
 
 pub fn Visit.advance(edit self, steps: Int) {
+  claim @night.ledger.follows(old @night.ledger) and keeps_latches(@night.doors, old @night.doors)
+  claim if old @night.phase == :ready { identical(@night, old @night) }
+
   for _ in 0..steps {
     @night.step(edit @events)
     if @night.phase == :rolling { extend_path(edit @trail, @night.ball.place) }
@@ -54,6 +59,8 @@ pub fn Visit.take_back(edit self) {
 
 // Lines up the first shot of the floor's route that still does some good.
 pub fn Visit.take_hint(edit self, route: [Aim]) {
+  claim identical(@night, old @night)
+
   if not @night.can_bowl() { return }
   @aim = route.first_where(aim => is_useful(@night, aim)) else return
   @notice = "The porter has lined up a shot for you. Press Bowl."

@@ -37,3 +37,12 @@ test "taking a ball back undoes all that it did, at any moment of the shot" {
   expect visit.night == Night(floors[2].plan) and visit.aim == shot(0, 85)
   expect not visit.can_take_back()
 }
+
+test "a hint passes over a shot that would wake someone, and changes nothing if none will do" {
+  var visit = Visit(floors[0])
+  (loud, quiet, aim) = (shot(-1, 80), shot(1, 62), visit.aim)
+  visit.take_hint([loud])
+  expect visit.aim == aim
+  visit.take_hint([loud, quiet])
+  expect visit.aim == quiet
+}
