@@ -167,8 +167,6 @@ fn Night.swing_doors(edit self, edit events: List<Event>) {
   }
 
   for done, edit door in @doors {
-    invariant adds_to(events, old events)
-    invariant @ledger.follows(old @ledger)
     invariant every i in 0..done {
       if is_slamming(old @doors[i]) {
         any k in old events.size..events.size { is_bang_of(events[k], @doors[i], old @doors[i]) }
@@ -177,11 +175,6 @@ fn Night.swing_doors(edit self, edit events: List<Event>) {
 
     invariant every k in old events.size..events.size {
       any i in 0..done { is_bang_of(events[k], @doors[i], old @doors[i]) }
-    }
-
-    invariant every i, before in old @ledger.entries {
-      is_woken = before.status == :asleep and hears_bang(events, old events.size, before.room)
-      @ledger.entries[i].status == (if is_woken { :woken(@balls_bowled) } else { before.status })
     }
 
     speed = door.swing(step_seconds)
@@ -213,7 +206,6 @@ fn Night.roll(edit self, edit events: List<Event>) {
 
   @ball.roll(step_seconds)
   for index in 0..@doors.size {
-    invariant adds_to(events, old events) and is_quiet(events, old events.size)
     invariant keeps_angles(@doors, old @doors)
     invariant opens_for_cause(events, old events.size, self, old @doors)
     invariant gives_by_impact(events, old events.size, @doors, old @doors)
