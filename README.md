@@ -14,13 +14,17 @@ Roll a ball onto the rug of every lit room. Press on the plan and drag to aim, a
 | Rule | Proved | Only tested |
 |-|-|-|
 | A door never swings beyond its stop. | Every door's angle is always between its stops. A revolving door has none. | That no door's arc crosses a wall. |
-| A door never opens from the wrong side by a direct push. | A ball on the pull side of a shut one-way door changes nothing about it, and such a blow never speeds the opening of one that's ajar. A door at rest doesn't move by itself. | Working out which side the ball is on, and that a push from the right side does open it. |
-| Impact strength decides whether a latch gives. | A latch gives exactly when a blow from the push side has an impact of its strength or more. Until then the door stays shut, even to a cord. | Working out the impact from the ball's motion. |
-| Latched doors keep their state between shots. | Bowling leaves the doors as they were, nothing moves between shots, and no step of a shot catches a latch again. | That the door then falls open to its stop. |
-| Each sleeper is counted as woken at most once. | A guest who's been woken or served keeps that entry through every later step, and the count never exceeds the sleepers. A bang wakes exactly the sleepers who hear it. | When a door bangs, and who is within its reach. |
-| Playing again never loses a star. | Entering a score leaves that floor with the greater number of stars, and the others unchanged. | Saving it in the browser. |
+| A door never opens from the wrong side by a direct push. | A shut door stays shut until the ball knocks it, or knocks a door that holds its cord, and a knock on the pull side of a one-way door counts for neither. Only a door whose latch has given opens by itself. A blow on the pull side never speeds the opening of a one-way door that's ajar. A one-way door that's closing doesn't pull its cord. | Working out which side the ball is on, and that a push from the right side, or a cord, does open the door. |
+| Impact strength decides whether a latch gives. | In every step of a shot, a latch gives exactly when its door is knocked from the push side with an impact of its strength or more. Until then the door stays shut, even to a cord. Impact is rounded down. | That a ball which reaches a door knocks it, and working out how fast the two meet. |
+| Latched doors keep their state between shots. | Whenever a ball is put out, every door is still: wide open if its latch has given, and otherwise shut. Nothing moves between shots, bowling and hints leave the doors as they were, and no step of a shot catches a latch again. | That the doors do come to rest. Take back, Start over, and coming back to a floor. |
+| Each sleeper is counted as woken at most once. | A guest who's been woken or served keeps that entry through every later step. Each sleeper is either still asleep or counted once. | That the page shows this count. |
+| A bang wakes the sleepers who hear it. | A door bangs exactly when it hits a stop or its frame with its tip at a set speed or more, even once the ball is out of play. A sleeper is woken exactly when a bang is within earshot or their room takes in the ball. | How fast a door swings, where its bang is, how far that carries, and who is within that reach. |
+| A room is served by a ball on its rug. | A waiting guest is served exactly when their room takes in the ball. A room takes in only a ball that touches its rug, and a ball that touches a rug rolls no further. The orders are complete exactly when all have been served. | Working out whether the ball touches a rug. |
+| Playing again never loses a star. | Entering a score leaves that floor with the greater number of stars, and the others unchanged. | Saving it in the browser, from one tab or two, and that no two floors share a title. |
 
-These are tested, and not proved: every shot ends, and passes no wall or shut door; no room with a pull door can be reached with the cords cut; each floor can be done in par without waking anyone, and hints finish it whatever was bowled before; and all that the page shows and does. Nobody has listened to the sound.
+The proofs are about the rules' files, and stop short of the page. They cover any floor plan, but say nothing of a call that panics or never ends. That a cord leads to a door that exists is checked at run time, when it's pulled.
+
+These are tested, and not proved: every shot ends; a ball passes through no wall, palm or door, whether that's shut, open, swinging or revolving; every outline on the plan is wall or doorway; no room with a pull door can be reached with the cords cut; each floor can be done in par without waking anyone, and hints finish it whatever was bowled before; and all that the page shows and does. Nobody has listened to the sound.
 
 ## What the brief left open
 
@@ -28,12 +32,13 @@ These are tested, and not proved: every shot ends, and passes no wall or shut do
 - Impact is the speed square to the door, on the same scale as power. Weak hits don't add up.
 - Once a latch has given, its door falls open and stays open. All other doors spring back before the next ball.
 - Only a door that hits its stop or its frame makes a bang, which carries through walls.
+- A cord is tugged by a hit that moves its door. If that's a one-way door, the hit has to be a push that leaves it opening.
 - Doors collide with the ball, and not with each other.
 - Take back and Start over put back the latches and the ledger too. Neither they nor hints cost a star, and every floor is open from the start.
 - Best scores and the sound switch are saved. A floor in progress lasts until the page is reloaded.
 
 ## The code
 
-It's all in site/src. The rules have no vars or views: door, ball, ledger, night, visit and score. The floors are in lower_floors and upper_floors, each with a route that sets its par and supplies its hints. The page's state is in session, gesture and progress, and its drawing is in views/.
+It's all in site/src. The rules have no vars or views: door, ball, ledger, night, visit and score. The terms that the night's claims use are in night_terms, and watching.tests follows a shot step by step, apart from the code for collisions. The floors are in lower_floors and upper_floors, each with a route that sets its par and supplies its hints. The page's state is in session, gesture and progress, and its drawing is in views/.
 
 The page uses Stet's look, icons, dialog, tabs, tooltips, shortcuts and undo. It leaves three parts that might have fitted. The ledger is a short list with nothing to sort or filter, so it isn't a data_table. The plan isn't zoomable, because a drag on it aims. And the porter's remark isn't a toast, because it has to stay while the next shot is aimed.
