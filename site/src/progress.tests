@@ -1,4 +1,4 @@
-import test_tabs { BrowserTab, becomes_true, css }
+import test_tabs { BrowserTab, becomes_true, css, wait }
 import ./playing { bowl, go_to, open_game, remark, score, take_aim }
 
 with test_tabs
@@ -59,6 +59,21 @@ test "with the card put away, the plan can be read, and no more balls are bowled
   tab.click("Take back")
   bowl(tab, -39, 50)
   expect card(tab)[0] == "Impeccable service"
+}
+
+test "a bowler who takes the lift while the doors are still settling has the floor's stars" {
+  tab = open_game()
+  go_to(tab, 5)
+  bowl(tab, 8.5, 75)
+  take_aim(tab, -11, 80)
+  tab.click("Bowl")
+  expect becomes_true(15s, () => score(tab)[0] == "2 of 2")
+  wait(1s)
+  expect card(tab).is_empty()
+  go_to(tab, 6)
+  wait(10s)
+  tab.reload()
+  expect lift_stars(tab) == [0, 0, 0, 0, 3, 0, 0, 0]
 }
 
 test "the whole hotel can be played through its controls" {
