@@ -76,6 +76,39 @@ test "a bowler who takes the lift while the doors are still settling has the flo
   expect lift_stars(tab) == [0, 0, 0, 0, 3, 0, 0, 0]
 }
 
+type Leaving = by_lift | by_starting_over | by_taking_back | by_reloading | by_hiding
+
+fn leave(tab: BrowserTab, way: Leaving) {
+  // This puts the card away, if it has come.
+  tab.press("escape")
+  match way {
+    :by_lift => go_to(tab, 2)
+    :by_starting_over => tab.click("Start over")
+    :by_taking_back => tab.click("Take back")
+    :by_reloading => tab.reload()
+    :by_hiding => tab.hide()
+  }
+}
+
+test "once every room is served, the whole shot's score is kept, however soon the bowler leaves" {
+  tab = open_game()
+  bowl(tab, -39, 50)
+
+  // This ball reaches the rug just before its door bangs, and wakes a guest.
+  take_aim(tab, 3, 76)
+  tab.set_frame_rate(120)
+  tab.click("Bowl")
+  expect becomes_true(15s, () => score(tab)[0] == "2 of 2")
+  wait(each(0ms, 300ms, 2s))
+  leave(tab, each(Leaving.all))
+  tab.close()
+
+  later = open_game()
+  go_to(later, 1)
+  expect later.texts(css(".best")) == ["Your best here: 2 balls, 1 woken."]
+  expect lift_stars(later) == [2, 0, 0, 0, 0, 0, 0, 0]
+}
+
 test "the whole hotel can be played through its controls" {
   set_time_limit(120s)
   tab = open_game()
