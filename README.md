@@ -35,7 +35,7 @@ These are tested, and not proved: every shot ends; a ball passes through no wall
 - A cord is tugged by a hit that moves its door. If that's a one-way door, the hit has to be a push that leaves it opening.
 - Doors collide with the ball, and not with each other.
 - Take back and Start over put back the latches and the ledger too. Neither they nor hints cost a star, and every floor is open from the start.
-- Best scores and the sound switch are saved. A floor in progress lasts until the page is reloaded.
+- Best scores and the sound switch are saved. A score is saved as soon as the last room is served, and counts anyone whom that shot has yet to wake. A floor in progress lasts until the page is reloaded.
 
 ## The code
 

@@ -144,8 +144,16 @@ pub fn Night.play(edit self, aim: Aim) -> List<Event> {
   claim @phase == :ready
   claim @ledger.follows(old @ledger) and keeps_latches(@doors, old @doors)
 
-  var events = List<Event>()
   @bowl(aim)
+  @play_out()
+}
+
+// Plays the rest of the shot at once, and returns what happens in it.
+pub fn Night.play_out(edit self) -> List<Event> {
+  claim @phase == :ready and @balls_bowled == old @balls_bowled
+  claim @ledger.follows(old @ledger) and keeps_latches(@doors, old @doors)
+
+  var events = List<Event>()
   while @phase != :ready { @step(edit events) }
   events
 }

@@ -91,14 +91,19 @@ fn leave(tab: BrowserTab, way: Leaving) {
 }
 
 test "once every room is served, the whole shot's score is kept, however soon the bowler leaves" {
+  set_time_limit(120s)
   tab = open_game()
   bowl(tab, -39, 50)
 
   // This ball reaches the rug just before its door bangs, and wakes a guest.
   take_aim(tab, 3, 76)
-  tab.set_frame_rate(120)
   tab.click("Bowl")
-  expect becomes_true(15s, () => score(tab)[0] == "2 of 2")
+  wait(1200ms)
+
+  // Only that moment needs many frames.
+  tab.set_frame_rate(120)
+  expect becomes_true(15s, () => score(tab)[0] == "2 of 2") and score(tab)[2] == "0"
+  tab.set_frame_rate(10)
   wait(each(0ms, 300ms, 2s))
   leave(tab, each(Leaving.all))
   tab.close()

@@ -58,23 +58,27 @@ task play_shot {
     steps = (seconds_owed / step_seconds).to_int_clamped(0, 1000)
     seconds_owed -= F64(steps) * step_seconds
     advance(steps)
-    if @night.is_over() { return finish_floor() }
+    if @night.is_over() { return show_result() }
   }
 }
 
 fn advance(steps: Int) {
   (heard, served, woken) = (@visit.events.size, @night.ledger.served(), @night.ledger.woken())
   @visit.advance(steps)
+  has_served = @night.ledger.served() > served
+
+  // The bowler may leave before the doors have settled, so the score doesn't wait for the card.
+  if has_served and @visit.final_score() is some(score) { progress.enter(@floor, score) }
+
   sound.play(@visit.events[heard..].flat_map(notes.for_event))
-  if @night.ledger.served() > served { sound.play(notes.service_bell) }
+  if has_served { sound.play(notes.service_bell) }
   if @night.ledger.woken() > woken { sound.play(notes.grumble) }
 }
 
-fn finish_floor() {
-  score = Score { balls: @night.balls_bowled, woken: @night.ledger.woken() }
+fn show_result() {
+  score = @visit.final_score() else panic("a floor that's over has a score")
   @result = score
   sound.play(notes.fanfare(score.stars(@floor.par())))
-  progress.enter(@floor, score)
 }
 
 // The dull end of a shot is played faster.

@@ -6,6 +6,7 @@ import ./forecast { extend_path }
 import ./geometry { Vector }
 import ./night { Event, Night, keeps_latches }
 import ./remarks
+import ./score { Score }
 
 pub type Visit {
   pub readonly night: Night,
@@ -46,6 +47,18 @@ pub fn Visit.advance(edit self, steps: Int) {
     @night.step(edit @events)
     if @night.phase == :rolling { extend_path(edit @trail, @night.ball.place) }
   }
+}
+
+// The score is certain as soon as the last room is served. A door may still bang after that, so
+// this plays the rest of the shot on a copy.
+pub fn Visit.final_score(self) -> Score? {
+  claim (result is not none) == @night.ledger.is_complete()
+  claim if result is some(score) { score.balls == @night.balls_bowled }
+
+  if not @night.ledger.is_complete() { return none }
+  var after = copy @night
+  _ = after.play_out()
+  Score { balls: after.balls_bowled, woken: after.ledger.woken() }
 }
 
 pub fn Visit.can_take_back(self) -> Bool { @history.can_undo() }

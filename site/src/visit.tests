@@ -38,6 +38,20 @@ test "taking a ball back undoes all that it did, at any moment of the shot" {
   expect not visit.can_take_back()
 }
 
+test "the score is known when the last room is served, and counts a bang that's still to come" {
+  var visit = Visit(floors[0])
+  visit.aim = shot(-39, 50)
+  play(edit visit)
+  visit.aim = shot(3, 76)
+  visit.bowl()
+  while visit.night.phase == :rolling {
+    expect visit.final_score() is none
+    visit.advance(1)
+  }
+
+  expect visit.night.ledger.woken() == 0 and visit.final_score() == Score { balls: 2, woken: 1 }
+}
+
 test "a hint passes over a shot that would wake someone, and changes nothing if none will do" {
   var visit = Visit(floors[0])
   (loud, quiet, aim) = (shot(-1, 80), shot(1, 62), visit.aim)
