@@ -14,6 +14,9 @@ expect said(1, [(0, 20)]) == "The ball stopped before it reached a rug."
 expect said(4, [(0, 45)]) == "The cord pulled a door open, but the ball didn't reach a rug."
 expect said(4, [(24, 70)]) == "That door doesn't open from this side."
 
+// This hits the linked door beside its hinge, and the pull door never stirs.
+expect said(4, [(7.5, 49)]) == "The ball stopped before it reached a rug."
+
 // After the 325 units to the latch, the carpet has slowed 540 to 401, and 720 to 593.
 expect said(3, [(0, 60)]) == "The latch held. It needs an impact of 60, and that was 44."
 expect said(3, [(0, 80)]) == "The latch gave to an impact of 65, and that door stays open now."
