@@ -72,6 +72,19 @@ test "nor does a shot into a revolving door" {
   }
 }
 
+test "a cord that's tugged opens its door for all to see, however soft or glancing the hit" {
+  start = Night(floors[each(3, 6, 7)].plan)
+  var tugs = 0
+  for degrees in -22..=14 by 2 {
+    for power in 30..=66 by 4 {
+      var night = copy start
+      tugs += watch_shot(edit night, shot(F64(degrees), power)).count(event => event is :tug(_))
+    }
+  }
+
+  expect tugs > 0
+}
+
 test "no door can swing through a wall" {
   plan = floors[each(0..8)].plan
   walls = plan.walls()

@@ -9,6 +9,9 @@ import ./night { Event, Night }
 const least_gap = 10.0
 const least_palm_gap = 30.0
 
+// A leaf is drawn this thick, so a door looks open once its tip is this far from the frame.
+const least_opening = 6.0
+
 pub fn crosses(a: Line, b: Line) -> Bool {
   side(a, b.from) * side(a, b.to) < 0.0 and side(b, a.from) * side(b, a.to) < 0.0
 }
@@ -45,6 +48,7 @@ fn expect_not_through(door: Door, earlier: Door, travel: Line) {
 pub fn watch_shot(edit night: Night, aim: Aim) -> List<Event> {
   walls = night.plan.walls()
   var events = List<Event>(), steps = 0
+  var has_opened = List.filled(night.doors.size, false)
   night.bowl(aim)
   while night.phase != :ready {
     (was_rolling, from, seen) = (night.phase == :rolling, night.ball.place, events.size)
@@ -52,6 +56,10 @@ pub fn watch_shot(edit night: Night, aim: Aim) -> List<Event> {
     night.step(edit events)
     steps += 1
     expect steps < 240 * 15
+    for i, door in night.doors {
+      if door.leaf(0).to.distance_to(door.fitting.doorway.to) > least_opening { has_opened[i] = true }
+    }
+
     if not was_rolling { continue }
 
     travel = Line { from, to: night.ball.place }
@@ -71,6 +79,11 @@ pub fn watch_shot(edit night: Night, aim: Aim) -> List<Event> {
         expect (night.ball.place - door.fitting.doorway.from).dot(swung) < 0.0
       }
     }
+  }
+
+  // The bowler hears each tug, and may be told that it pulled a door open.
+  for event in events {
+    if event is :tug(door) { expect has_opened[door] }
   }
 
   events
