@@ -32,7 +32,7 @@ These are tested, and not proved: every shot ends; a ball passes through no wall
 - Impact is the speed square to the door, on the same scale as power. Weak hits don't add up.
 - Once a latch has given, its door falls open and stays open. All other doors spring back before the next ball.
 - Only a door that hits its stop or its frame makes a bang, which carries through walls.
-- A cord is tugged by a hit that moves its door. If that's a one-way door, the hit has to be a push that leaves it opening.
+- A cord is tugged by a hit that sets its door turning, though a very feeble one only takes up the slack. If that's a one-way door, the hit has to be a push that leaves it opening.
 - Doors collide with the ball, and not with each other.
 - Take back and Start over put back the latches and the ledger too. Neither they nor hints cost a star, and every floor is open from the start.
 - Best scores and the sound switch are saved. A score is saved as soon as the last room is served, and counts anyone whom that shot has yet to wake. A floor in progress lasts until the page is reloaded.

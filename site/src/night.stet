@@ -13,8 +13,10 @@ pub const step_seconds: F64 = 1.0 / 240.0
 pub const palm_radius = 20.0
 
 // A cord is geared, so the door that it pulls moves faster than the one that was hit, up to a
-// speed at which the cord slips.
+// speed at which the cord slips. Anything slower than the slowest tug only takes up the slack,
+// since it wouldn't open a door far enough to see.
 const cord_gearing = 30.0
+const slowest_tug = 0.6
 const fastest_tug = 11.0
 
 // A door whose tip is slower than this makes no bang.
@@ -273,8 +275,9 @@ fn Night.pull_cord(edit self, index: Size, side: Side, edit events: List<Event>)
   // The cord goes slack when a one-way door is knocked toward shut, or is still closing.
   is_one_way = @doors[index].fitting.motion == :one_way
   if is_one_way and side == :pull { return }
-  pull = if is_one_way { spin } else { spin.abs() }
-  if @doors[linked].tug(min(pull * cord_gearing, fastest_tug)) { events.push(:tug(linked)) }
+  pull = (if is_one_way { spin } else { spin.abs() }) * cord_gearing
+  if pull < slowest_tug { return }
+  if @doors[linked].tug(min(pull, fastest_tug)) { events.push(:tug(linked)) }
 }
 
 // A ball that has arrived glides to the guest. The next one is put out once all is still.
