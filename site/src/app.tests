@@ -202,6 +202,13 @@ test "the page fits a phone, either way up" {
   expect stage.y + stage.height * 0.95 <= F64(height)
 }
 
+test "the top floor's button is in sight on a small phone" {
+  tab = open_game()
+  tab.resize(320, 568)
+  lamp = tab.bounding_box(css(".lamp", text: "8"))
+  expect lamp.x + lamp.width <= 320.0
+}
+
 test "nothing that's pressed at random breaks the page" {
   set_time_limit(120s)
   tab = open_game()
