@@ -209,6 +209,25 @@ test "the top floor's button is in sight on a small phone" {
   expect lamp.x + lamp.width <= 320.0
 }
 
+test "nothing runs off the side at any width, in the game, its help or its card" {
+  set_time_limit(120s)
+  tab = open_game()
+  go_to(tab, 4)
+  match each("game", "help", "card") {
+    "help" => tab.click("How to play")
+    "card" => bowl(tab, -2, 80)
+    else => {}
+  }
+
+  for width in 280..=1080 by 20 {
+    tab.resize(width, 700)
+    expect not tab.overflows_horizontally(css("html, dialog"))
+    for box in tab.bounding_boxes(css("button, input, dialog")) {
+      expect box.x >= 0.0 and box.x + box.width <= F64(width)
+    }
+  }
+}
+
 test "nothing that's pressed at random breaks the page" {
   set_time_limit(120s)
   tab = open_game()
