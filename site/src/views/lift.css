@@ -4,8 +4,8 @@
 .lamp {
   display: grid;
   place-items: center;
-  width: 2.3rem;
-  height: 2.3rem;
+  width: min(2.3rem, 10.5vw);
+  aspect-ratio: 1;
   border: 2px solid var(--brass);
   border-radius: 50%;
   font: 700 1.1rem var(--font-heading);
@@ -19,5 +19,5 @@
 .stars b { font-weight: 400; color: #ffd678 }
 
 @media (max-width: 40rem) {
-  .lift { flex: 1 0 100%; justify-content: space-between; order: 1 }
+  .lift { flex: 1 0 100%; justify-content: space-between; gap: 0; order: 1 }
 }
