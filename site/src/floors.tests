@@ -11,6 +11,11 @@ expect floors.size == 8
 // Best scores are kept by title, so two floors with one title would share their stars.
 expect Set.of(floors.map(floor => floor.title)).size == floors.size
 
+test "every cord leads to a door that's on its floor" {
+  doors = floors[each(0..8)].plan.doors
+  expect doors.filter_map(fitting => fitting.cord).all(linked => 0 <= linked < doors.size)
+}
+
 fn is_clean_run(floor: Floor, shots: [Aim]) -> Bool {
   var night = Night(floor.plan)
   for aim in shots { _ = night.play(aim) }
