@@ -9,22 +9,30 @@ Roll a ball onto the rug of every lit room. Press on the plan and drag to aim, a
     stet prove          # proves the claims
     stet release        # writes the site to site/dist
 
+## Questions for the owner
+
+- **Should Start over be undoable?** R wipes the floor at once, and Take back can't bring it back. Nor does a floor in progress outlast a reload. Stars are kept either way.
+- **Should doors collide?** On floor 8 the two pink doors swing through each other, as at 2° right and power 100. They could be rehung, or made to collide.
+- **Should the keys always play?** A control that has the focus keeps its keys, even after a click. So once the help is closed, Space opens it again, and after a click on the lift, the arrows don't aim. The focus could go to Bowl instead.
+- **Should a hint be withdrawn when the aim moves?** The porter goes on saying that he has lined up a shot until a ball is bowled.
+- **Should the sound have a limiter?** In about one shot in a hundred, notes that start together add up to more than full volume, and may crackle. Nobody has listened to it.
+
 ## The rules, and what's proved
 
 | Rule | Proved | Only tested |
 |-|-|-|
-| A door never swings beyond its stop. | Every door's angle is always between its stops. A revolving door has none. | That no door's arc crosses a wall. |
+| A door never swings beyond its stop. | Every door's angle is always between its stops. A revolving door has none. | Where that angle puts the door on the plan, and that no door's arc crosses a wall. |
 | A door never opens from the wrong side by a direct push. | A shut door stays shut until the ball knocks it, or knocks a door that holds its cord, and a knock on the pull side of a one-way door counts for neither. Only a door whose latch has given opens by itself. A blow on the pull side never speeds the opening of a one-way door that's ajar. A one-way door that's closing doesn't pull its cord. | Working out which side the ball is on, and that a push from the right side, or a cord, does open the door. |
 | Impact strength decides whether a latch gives. | In every step of a shot, a latch gives exactly when its door is knocked from the push side with an impact of its strength or more. Until then the door stays shut, even to a cord. Impact is rounded down. | That a ball which reaches a door knocks it, and working out how fast the two meet. |
 | Latched doors keep their state between shots. | Whenever a ball is put out, every door is still: wide open if its latch has given, and otherwise shut. Nothing moves between shots, bowling and hints leave the doors as they were, and no step of a shot catches a latch again. | That the doors do come to rest. Take back, Start over, and coming back to a floor. |
 | Each sleeper is counted as woken at most once. | A guest who's been woken or served keeps that entry through every later step. Each sleeper is either still asleep or counted once. | That the page shows this count. |
 | A bang wakes the sleepers who hear it. | A door bangs exactly when it hits a stop or its frame with its tip at a set speed or more, even once the ball is out of play. A sleeper is woken exactly when a bang is within earshot or their room takes in the ball. | How fast a door swings, where its bang is, how far that carries, and who is within that reach. |
 | A room is served by a ball on its rug. | A waiting guest is served exactly when their room takes in the ball. A room takes in only a ball that touches its rug, and a ball that touches a rug rolls no further. The orders are complete exactly when all have been served. | Working out whether the ball touches a rug. |
-| Playing again never loses a star. | Entering a score leaves that floor with the greater number of stars, and the others unchanged. | Saving it in the browser, from one tab or two, and that no two floors share a title. |
+| Playing again never loses a star. | Entering a score leaves that floor with the greater number of stars, and the others unchanged. | That a finished floor's score is entered, saving it in the browser from one tab or two, and that no two floors share a title. |
 
-The proofs are about the rules' files, and stop short of the page. They cover any floor plan, but say nothing of a call that panics or never ends. That a cord leads to a door that exists is checked at run time, when it's pulled.
+The proofs are about the rules' files, and stop short of the page. They cover any floor plan, but say nothing of a call that panics or never ends. That a cord leads to a door that exists is tested for the eight floors, and checked whenever it's pulled.
 
-These are tested, and not proved: every shot ends; a ball passes through no wall, palm or door, whether that's shut, open, swinging or revolving; every outline on the plan is wall or doorway; no room with a pull door can be reached with the cords cut; each floor can be done in par without waking anyone, and hints finish it whatever was bowled before; and all that the page shows and does. Nobody has listened to the sound.
+These are tested, and not proved: every shot ends; a ball passes through no wall, palm or door, whether that's shut, open, swinging or revolving; every outline on the plan is wall or doorway; a door whose cord is tugged is seen to open; no room with a pull door can be reached with the cords cut; each floor can be done in par without waking anyone, and hints finish it whatever was bowled before; and all that the page shows and does.
 
 ## What the brief left open
 
