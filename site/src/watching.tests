@@ -57,7 +57,9 @@ pub fn watch_shot(edit night: Night, aim: Aim) -> List<Event> {
     steps += 1
     expect steps < 240 * 15
     for i, door in night.doors {
-      if door.leaf(0).to.distance_to(door.fitting.doorway.to) > least_opening { has_opened[i] = true }
+      if door.leaf(0).to.distance_to(door.fitting.doorway.to) > least_opening {
+        has_opened[i] = true
+      }
     }
 
     if not was_rolling { continue }
