@@ -1,9 +1,11 @@
-import test_tabs { css, wait }
+import test_tabs { BrowserTab, css, wait }
 import ./playing {
   aim_shown, bowl, finish_shot, go_to, is_rolling, open_game, remark, rooms, score, take_aim,
 }
 
 with test_tabs
+
+const chosen_floor = css("[role=tab][aria-selected=true]")
 
 test "the arrows aim, within limits, and Space bowls" {
   tab = open_game()
@@ -23,7 +25,7 @@ test "a key that a control uses does nothing else" {
   tab.press_in("Hint", "space")
   expect aim_shown(tab) == ["1.0° right", "62"] and not is_rolling(tab)
 
-  tab.press_in(css("[role=tab][aria-selected=true]"), "right")
+  tab.press_in(chosen_floor, "right")
   expect tab.texts(css("h2")) == ["Floor 2 Swing"] and aim_shown(tab) == ["straight", "40"]
 }
 
@@ -40,6 +42,64 @@ test "once the help is closed, Space bowls" {
   tab.click("Back to the corridor")
   tab.press("space")
   expect is_rolling(tab) and tab.count(css("dialog")) == 0
+}
+
+fn expect_keys_to_play(tab: BrowserTab) {
+  (title, sound) = (tab.texts(css("h2")), tab.attribute("Sound", "aria-pressed"))
+  degrees = tab.value("Aim").to_float() else panic("the slider has a number")
+  tab.press("right")
+  expect tab.value("Aim").to_float() == degrees + 0.5
+  tab.press("space")
+  expect is_rolling(tab) and tab.count(css("dialog")) == 0
+  expect tab.texts(css("h2")) == title and tab.attribute("Sound", "aria-pressed") == sound
+}
+
+test "the keys play after any button is clicked or tapped, wherever the focus was" {
+  tab = open_game()
+  bowl(tab, 0, 20)
+  tab.focus(each("Power", "Sound", chosen_floor))
+  buttons: List<Text> = [
+    chosen_floor,
+    css(".lamp", text: "2"),
+    "Sound",
+    "Take back",
+    "Start over",
+    "Hint",
+  ]
+
+  // A button that's added to the page has to be added here. The rest are six floors, Bowl and help.
+  expect tab.count(css("button")) == buttons.size + 8
+  button = each(buttons)
+  if each(true, false) { tab.click(button) } else { tab.tap(button) }
+  expect_keys_to_play(tab)
+}
+
+test "the keys play after the help, however it's opened and closed" {
+  tab = open_game()
+  if each(true, false) { tab.click("How to play") } else { tab.press_in("How to play", "space") }
+  match each("click", "space", "enter", "escape") {
+    "click" => tab.click("Back to the corridor")
+    key => tab.press_in("Back to the corridor", key)
+  }
+
+  expect not is_rolling(tab)
+  expect_keys_to_play(tab)
+}
+
+test "someone who tabs to the lift or to Sound keeps its keys, press after press" {
+  tab = open_game()
+  tab.press("tab")
+  for title in ["Floor 2 Swing", "Floor 3 Latch"] {
+    tab.press("right")
+    expect tab.texts(css("h2")) == [title] and aim_shown(tab) == ["straight", "40"]
+  }
+
+  tab.press("enter")
+  tab.press("tab")
+  for (key, is_on) in [("space", "true"), ("enter", "false"), ("space", "true")] {
+    tab.press(key)
+    expect tab.attribute("Sound", "aria-pressed") == is_on and not is_rolling(tab)
+  }
 }
 
 test "Take back undoes one ball at a time, and keeps the aim" {
