@@ -13,7 +13,6 @@ Roll a ball onto the rug of every lit room. Press on the plan and drag to aim, a
 
 - **Should Start over be undoable?** R wipes the floor at once, and Take back can't bring it back. Nor does a floor in progress outlast a reload. Stars are kept either way.
 - **Should doors collide?** On floor 8 the two pink doors swing through each other, as at 2° right and power 100. They could be rehung, or made to collide.
-- **Should the keys always play?** A control that has the focus keeps its keys, even after a click. So once the help is closed, Space opens it again, and after a click on the lift, the arrows don't aim. The focus could go to Bowl instead.
 - **Should a hint be withdrawn when the aim moves?** The porter goes on saying that he has lined up a shot until a ball is bowled.
 - **Should the sound have a limiter?** In about one shot in a hundred, notes that start together add up to more than full volume, and may crackle. Nobody has listened to it.
 
@@ -43,6 +42,7 @@ These are tested, and not proved: every shot ends; a ball passes through no wall
 - A cord is tugged by a hit that sets its door turning, though a very feeble one only takes up the slack. If that's a one-way door, the hit has to be a push that leaves it opening.
 - Doors collide with the ball, and not with each other.
 - Take back and Start over put back the latches and the ledger too. Neither they nor hints cost a star, and every floor is open from the start.
+- After a click on the lift or on Sound, and whenever the help closes, the arrows aim and Space bowls. Someone who tabs to a control gets that control's keys.
 - Best scores and the sound switch are saved. A score is saved as soon as the last room is served, and counts anyone whom that shot has yet to wake. A floor in progress lasts until the page is reloaded.
 
 ## The code

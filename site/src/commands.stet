@@ -1,4 +1,5 @@
 // All that can be done by a key or by one of the desk's buttons.
+import browser
 import widgets/shortcuts { Command }
 import ./ball { Aim }
 import ./gesture
@@ -33,8 +34,16 @@ pub fn run(deed: Deed) {
     :start_over => session.start_over()
   }
 
-  // Space presses whichever button has the focus, and the next thing to do is to bowl.
-  if deed is :take_back | :hint | :start_over { Window.focus("bowl") }
+  if deed is :take_back | :hint | :start_over { resume_play() }
+}
+
+// Space presses whichever button has the focus, and the next thing to do is to bowl. Window.focus
+// would scroll to the button, which on a phone takes the plan out of sight.
+pub action resume_play() {
+  restart if running
+
+  await next_draw()
+  document.element("button#bowl").focus(prevent_scroll: true)
 }
 
 fn nudge(degrees: F64, power: F64) {

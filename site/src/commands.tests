@@ -77,8 +77,13 @@ test "the keys play after any button is clicked or tapped, wherever the focus wa
 test "the keys play after the help, however it's opened and closed" {
   tab = open_game()
   if each(true, false) { tab.click("How to play") } else { tab.press_in("How to play", "space") }
-  match each("click", "space", "enter", "escape") {
+  match each("click", "outside", "space", "enter", "escape") {
     "click" => tab.click("Back to the corridor")
+    "outside" => {
+      tab.point_at(css("dialog"), -20, 20)
+      tab.pointer_down()
+      tab.pointer_up()
+    }
     key => tab.press_in("Back to the corridor", key)
   }
 

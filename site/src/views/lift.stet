@@ -6,6 +6,7 @@ import ../floors { floors }
 import ../progress
 import ../session
 
+// A click or a tap ends in a mouseup, and a key doesn't, so someone who tabs here keeps the focus.
 pub view Lift() {
   <tabs.Tabs
     id="floors"
@@ -17,6 +18,7 @@ pub view Lift() {
       gesture.call_off()
       session.go_to(value)
     }
+    on.mouseup={commands.resume_play()}
     on.keydown={commands.keep_arrows(event)}
   >
     view label(level) {

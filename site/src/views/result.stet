@@ -53,7 +53,7 @@ pub view Result(score: Score) {
 
 fn ride_to(level: Int) {
   session.go_to(level)
-  Window.focus("bowl")
+  commands.resume_play()
 }
 
 view Star(is_earned: Bool, words: Str) {

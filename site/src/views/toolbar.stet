@@ -8,6 +8,11 @@ import ./help { Help }
 pub view Toolbar() {
   var shows_help = false
 
+  fn close_help() {
+    @shows_help = false
+    commands.resume_play()
+  }
+
   <div class="row" on.keydown={commands.keep_space(event)}>
     <button
       class="icon ghost"
@@ -15,6 +20,7 @@ pub view Toolbar() {
       aria-pressed={sound.is_on}
       data-tip={if sound.is_on { "Sound is on" } else { "Sound is off" }}
       on.click={sound.toggle()}
+      on.mouseup={commands.resume_play()}
     >
       <Icon name={if sound.is_on { icons.volume_2 } else { icons.volume_x }}/>
     </button>
@@ -28,5 +34,5 @@ pub view Toolbar() {
     </button>
     <tooltips.Tooltips/>
   </div>
-  if @shows_help { <Help on.close={@shows_help = false}/> }
+  if @shows_help { <Help on.close={close_help()}/> }
 }
