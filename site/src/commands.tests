@@ -131,6 +131,47 @@ test "Start over, even while a ball rolls, latches the doors again" {
   expect score(tab) == ["0 of 2", "0 par 4", "0"] and tab.texts(css(".latch text")) == ["60", "45"]
 }
 
+fn latches(tab: BrowserTab) -> List<Text> { tab.texts(css(".latch text")) }
+
+test "Take back undoes Start over, and then the balls before it" {
+  tab = open_game()
+  go_to(tab, 3)
+  bowl(tab, 0, 85)
+  bowl(tab, 0, 65)
+  tab.press("r")
+  expect score(tab) == ["0 of 2", "0 par 4", "0"] and latches(tab) == ["60", "45"]
+  tab.press("z")
+  expect score(tab) == ["1 of 2", "2 par 4", "0"] and latches(tab) == ["45"]
+  expect tab.texts(css("aside .state"))[0] == "served, ball 2"
+  tab.press("z")
+  expect score(tab) == ["0 of 2", "1 par 4", "0"] and latches(tab) == ["45"]
+  tab.press("z")
+  expect score(tab) == ["0 of 2", "0 par 4", "0"] and latches(tab) == ["60", "45"]
+  expect tab.is_disabled("Take back")
+}
+
+test "a ball that was rolling at Start over doesn't come back" {
+  tab = open_game()
+  go_to(tab, 3)
+  bowl(tab, 0, 85)
+  take_aim(tab, 0, 65)
+  tab.click("Bowl")
+  wait(500ms)
+  tab.press("r")
+  tab.press("z")
+  wait(5s)
+  expect score(tab) == ["0 of 2", "1 par 4", "0"] and latches(tab) == ["45"]
+  expect tab.attribute(css(".ball"), "transform") == "translate(90,300)" and not is_rolling(tab)
+}
+
+test "with no ball bowled, Start over does nothing" {
+  tab = open_game()
+  tab.click("Hint")
+  before = tab.screen()
+  tab.press("r")
+  expect tab.screen() == before and tab.is_disabled("Start over")
+}
+
 test "a hint is for a room that's still waiting" {
   tab = open_game()
   bowl(tab, 0, 65)
