@@ -42,7 +42,7 @@ pub fn bowl() {
 
 pub fn start_over() {
   dismiss_result()
-  @visit = Visit(@floor)
+  @visit.start_over()
 }
 
 task play_shot {

@@ -70,6 +70,14 @@ pub fn Visit.take_back(edit self) {
   @notice = "That ball never happened."
 }
 
+pub fn Visit.start_over(edit self) {
+  // The floor is as it was at first. With no ball bowled, nothing changes.
+  claim @night.balls_bowled == 0 and identical(@night.plan, old @night.plan)
+  claim if old @night.balls_bowled == 0 { identical(self, old self) }
+
+  self = Visit { night: Night(@night.plan) }
+}
+
 // Lines up the first shot of the floor's route that still does some good.
 pub fn Visit.take_hint(edit self, route: [Aim]) {
   claim identical(@night, old @night)

@@ -38,6 +38,49 @@ test "taking a ball back undoes all that it did, at any moment of the shot" {
   expect not visit.can_take_back()
 }
 
+type Move = bowl(of_route: u8) | watch(steps: u8) | reach_end | take_back | start_over
+type Moves = List<Move> where it.size <= 24
+
+// `trodden` has the nights that Take back should go through, with the latest last.
+fn make_move(edit visit: Visit, edit trodden: List<Night>, floor: Floor, move: Move) {
+  before = copy visit.night
+  match move {
+    :bowl(of_route) => {
+      visit.aim = floor.route[Int(of_route) % floor.par()]
+      visit.bowl()
+      if before.can_bowl() { trodden.push(before) }
+    }
+    :watch(steps) => visit.advance(Int(steps) * 4)
+    :reach_end => while visit.night.phase == :rolling { visit.advance(1) }
+    :take_back => {
+      visit.take_back()
+      expect visit.night == (trodden.pop() else before)
+    }
+    :start_over => {
+      visit.start_over()
+      expect visit.night == Night(floor.plan)
+      if before.balls_bowled > 0 and before.phase != :rolling { trodden.push(before) }
+    }
+  }
+}
+
+test "whatever is done, Take back goes back through the states that the floor was in" (
+  level: Level,
+  moves: Moves,
+) {
+  var visit = Visit(floors[level]), trodden = List<Night>()
+  for move in [Move.bowl(0)] + moves {
+    make_move(edit visit, edit trodden, floors[level], move)
+    expect visit.can_take_back() == not trodden.is_empty()
+  }
+
+  while not trodden.is_empty() {
+    make_move(edit visit, edit trodden, floors[level], :take_back)
+  }
+
+  expect visit.night == Night(floors[level].plan) and not visit.can_take_back()
+}
+
 test "the score is known when the last room is served, and counts a bang that's still to come" {
   var visit = Visit(floors[0])
   visit.aim = shot(-39, 50)
