@@ -11,7 +11,6 @@ Roll a ball onto the rug of every lit room. Press on the plan and drag to aim, a
 
 ## Questions for the owner
 
-- **Should Start over be undoable?** R wipes the floor at once, and Take back can't bring it back. Nor does a floor in progress outlast a reload. Stars are kept either way.
 - **Should doors collide?** On floor 8 the two pink doors swing through each other, as at 2° right and power 100. They could be rehung, or made to collide.
 - **Should a hint be withdrawn when the aim moves?** The porter goes on saying that he has lined up a shot until a ball is bowled.
 - **Should the sound have a limiter?** In about one shot in a hundred, notes that start together add up to more than full volume, and may crackle. Nobody has listened to it.
@@ -23,7 +22,8 @@ Roll a ball onto the rug of every lit room. Press on the plan and drag to aim, a
 | A door never swings beyond its stop. | Every door's angle is always between its stops. A revolving door has none. | Where that angle puts the door on the plan, and that no door's arc crosses a wall. |
 | A door never opens from the wrong side by a direct push. | A shut door stays shut until the ball knocks it, or knocks a door that holds its cord, and a knock on the pull side of a one-way door counts for neither. Only a door whose latch has given opens by itself. A blow on the pull side never speeds the opening of a one-way door that's ajar. A one-way door that's closing doesn't pull its cord. | Working out which side the ball is on, and that a push from the right side, or a cord, does open the door. |
 | Impact strength decides whether a latch gives. | In every step of a shot, a latch gives exactly when its door is knocked from the push side with an impact of its strength or more. Until then the door stays shut, even to a cord. Impact is rounded down. | That a ball which reaches a door knocks it, and working out how fast the two meet. |
-| Latched doors keep their state between shots. | Whenever a ball is put out, every door is still: wide open if its latch has given, and otherwise shut. Nothing moves between shots, bowling and hints leave the doors as they were, and no step of a shot catches a latch again. | That the doors do come to rest. Take back, Start over, and coming back to a floor. |
+| Latched doors keep their state between shots. | Whenever a ball is put out, every door is still: wide open if its latch has given, and otherwise shut. Nothing moves between shots, bowling and hints leave the doors as they were, and no step of a shot catches a latch again. | That the doors do come to rest, and coming back to a floor. |
+| Take back only returns a floor to a state that it was in. | Take back brings back the last state that was put by. Bowling puts by the state before the ball. Start over puts by the state that it clears, unless a ball is rolling, and with no ball bowled it changes nothing. Hints and the steps of a shot put nothing by. | Going back through several steps, that Start over leaves a fresh floor, and that no card comes back. |
 | Each sleeper is counted as woken at most once. | A guest who's been woken or served keeps that entry through every later step. Each sleeper is either still asleep or counted once. | That the page shows this count. |
 | A bang wakes the sleepers who hear it. | A door bangs exactly when it hits a stop or its frame with its tip at a set speed or more, even once the ball is out of play. A sleeper is woken exactly when a bang is within earshot or their room takes in the ball. | How fast a door swings, where its bang is, how far that carries, and who is within that reach. |
 | A room is served by a ball on its rug. | A waiting guest is served exactly when their room takes in the ball. A room takes in only a ball that touches its rug, and a ball that touches a rug rolls no further. The orders are complete exactly when all have been served. | Working out whether the ball touches a rug. |
@@ -42,6 +42,7 @@ These are tested, and not proved: every shot ends; a ball passes through no wall
 - A cord is tugged by a hit that sets its door turning, though a very feeble one only takes up the slack. If that's a one-way door, the hit has to be a push that leaves it opening.
 - Doors collide with the ball, and not with each other.
 - Take back and Start over put back the latches and the ledger too. Neither they nor hints cost a star, and every floor is open from the start.
+- Take back undoes Start over, and then goes on through the earlier balls. It only ever returns a floor to a state that it was in. A ball that was still rolling doesn't come back. One that had stopped or reached a rug does, and its doors go on settling. A finished floor comes back without its card. With no ball bowled, Start over does nothing.
 - After a click on the lift or on Sound, and whenever the help closes, the arrows aim and Space bowls. Someone who tabs to a control gets that control's keys.
 - Best scores and the sound switch are saved. A score is saved as soon as the last room is served, and counts anyone whom that shot has yet to wake. A floor in progress lasts until the page is reloaded.
 

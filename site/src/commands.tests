@@ -140,8 +140,10 @@ test "Take back undoes Start over, and then the balls before it" {
   bowl(tab, 0, 65)
   tab.press("r")
   expect score(tab) == ["0 of 2", "0 par 4", "0"] and latches(tab) == ["60", "45"]
+  expect tab.is_disabled("Start over") and tab.is_enabled("Take back")
   tab.press("z")
   expect score(tab) == ["1 of 2", "2 par 4", "0"] and latches(tab) == ["45"]
+  expect remark(tab) == "The floor is back as it was."
   expect tab.texts(css("aside .state"))[0] == "served, ball 2"
   tab.press("z")
   expect score(tab) == ["0 of 2", "1 par 4", "0"] and latches(tab) == ["45"]

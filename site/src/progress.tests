@@ -1,5 +1,5 @@
 import test_tabs { BrowserTab, becomes_true, css, wait }
-import ./playing { bowl, go_to, open_game, remark, score, take_aim }
+import ./playing { bowl, finish_shot, go_to, open_game, remark, score, take_aim }
 
 with test_tabs
 
@@ -74,6 +74,30 @@ test "a bowler who takes the lift while the doors are still settling has the flo
   wait(10s)
   tab.reload()
   expect lift_stars(tab) == [0, 0, 0, 0, 3, 0, 0, 0]
+}
+
+test "a finished floor comes back from Start over without its card, and keeps its stars" {
+  tab = open_game()
+  go_to(tab, 4)
+  take_aim(tab, -2, 80)
+  tab.click("Bowl")
+  if each("from the card", "while the doors settle") == "from the card" {
+    finish_shot(tab)
+    tab.click("Play again")
+  } else {
+    expect becomes_true(15s, () => score(tab)[0] == "1 of 1") and card(tab).is_empty()
+    tab.press("r")
+  }
+
+  expect score(tab) == ["0 of 1", "0 par 1", "0"]
+  tab.press("z")
+  wait(5s)
+  expect score(tab) == ["1 of 1", "1 par 1", "0"] and card(tab).is_empty()
+  expect remark(tab) == "The floor is back as it was. This floor is done."
+  tab.press("z")
+  expect score(tab)[0] == "0 of 1" and lift_stars(tab) == [0, 0, 0, 3, 0, 0, 0, 0]
+  bowl(tab, -2, 80)
+  expect card(tab)[0] == "Impeccable service"
 }
 
 type Leaving = by_lift | by_starting_over | by_taking_back | by_reloading | by_hiding

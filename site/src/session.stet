@@ -58,7 +58,7 @@ task play_shot {
     steps = (seconds_owed / step_seconds).to_int_clamped(0, 1000)
     seconds_owed -= F64(steps) * step_seconds
     advance(steps)
-    if @night.is_over() { return show_result() }
+    if @visit.is_due_card() { return show_result() }
   }
 }
 

@@ -1,4 +1,4 @@
-// The bowler's time on one floor: the night, the aim, and the shots that can be taken back.
+// The bowler's time on one floor: the night, the aim, and all that can be taken back.
 import extra/undo
 import ./ball { Aim }
 import ./floors { Floor }
@@ -19,6 +19,13 @@ pub type Visit {
   notice: Text? = "Press on the plan and drag to aim. Further is harder. Let go to bowl.",
   history: undo.History<Night> = undo.History.new(),
 }
+  claim @history.max_steps > 0
+
+// The night that Take back would bring back.
+spec fn Visit.night_before(self) -> Night? {
+  var history = @history, night = @night
+  if history.undo(edit night) { night } else { none }
+}
 
 pub fn Visit.new(floor: Floor) -> Visit { Visit { night: Night(floor.plan) } }
 
@@ -30,6 +37,7 @@ pub fn Visit.remark(self) -> Text {
 
 pub fn Visit.bowl(edit self) {
   claim identical(@night.doors, old @night.doors) and identical(@night.ledger, old @night.ledger)
+  claim if old @night.can_bowl() { identical(@night_before(), some(old @night)) }
 
   if not @night.can_bowl() { return }
   @history.record(@night)
@@ -42,6 +50,7 @@ pub fn Visit.bowl(edit self) {
 pub fn Visit.advance(edit self, steps: Int) {
   claim @night.ledger.follows(old @night.ledger) and keeps_latches(@night.doors, old @night.doors)
   claim if old @night.phase == :ready { identical(@night, old @night) }
+  claim identical(@history, old @history)
 
   for _ in 0..steps {
     @night.step(edit @events)
@@ -61,26 +70,50 @@ pub fn Visit.final_score(self) -> Score? {
   Score { balls: after.balls_bowled, woken: after.ledger.woken() }
 }
 
+// A finished floor that Take back has brought back has no latest ball, and so gets no card.
+pub fn Visit.is_due_card(self) -> Bool {
+  @night.is_over() and @events.any(event => event is :arrival(_))
+}
+
 pub fn Visit.can_take_back(self) -> Bool { @history.can_undo() }
+pub fn Visit.can_start_over(self) -> Bool { @night.balls_bowled != 0 }
 
 // The aim and the trail stay, so that the shot can be adjusted and tried again.
 pub fn Visit.take_back(edit self) {
+  claim identical(@night, (old self).night_before() else old @night)
+
+  undoes_start_over = @night.balls_bowled == 0
   if not @history.undo(edit @night) { return }
   @events = []
-  @notice = "That ball never happened."
+  @notice = if undoes_start_over {
+    "The floor is back as it was."
+  } else {
+    "That ball never happened."
+  }
 }
 
 pub fn Visit.start_over(edit self) {
-  // The floor is as it was at first. With no ball bowled, nothing changes.
+  // The count starts again on the same floor. With no ball bowled, nothing changes.
   claim @night.balls_bowled == 0 and identical(@night.plan, old @night.plan)
   claim if old @night.balls_bowled == 0 { identical(self, old self) }
 
-  self = Visit { night: Night(@night.plan) }
+  // Take back undoes this, apart from a ball that was still rolling.
+  claim if old @night.phase == :rolling {
+    identical(@history, old @history)
+  } else if old @can_start_over() {
+    identical(@night_before(), some(old @night))
+  }
+
+  if not @can_start_over() { return }
+
+  // A ball that's still rolling is dropped, and the night before it is already in the history.
+  if @night.phase != :rolling { @history.record(@night) }
+  self = Visit { night: Night(copy @night.plan), history: @history }
 }
 
 // Lines up the first shot of the floor's route that still does some good.
 pub fn Visit.take_hint(edit self, route: [Aim]) {
-  claim identical(@night, old @night)
+  claim identical(@night, old @night) and identical(@history, old @history)
 
   if not @night.can_bowl() { return }
   @aim = route.first_where(aim => is_useful(@night, aim)) else return

@@ -38,7 +38,7 @@ view Tools() {
     <button disabled={not session.visit.can_take_back()} on.click={commands.run(:take_back)}>
       <Icon name={icons.undo_2}/>"Take back"
     </button>
-    <button disabled={not session.visit.can_take_back()} on.click={commands.run(:start_over)}>
+    <button disabled={not session.visit.can_start_over()} on.click={commands.run(:start_over)}>
       <Icon name={icons.rotate_ccw}/>"Start over"
     </button>
     <button disabled={not session.can_bowl} on.click={commands.run(:hint)}>
