@@ -1,7 +1,7 @@
 import math { pi }
 import ./door { Fitting }
 import ./geometry { Line, edges }
-import ./night { Night }
+import ./night { Event, Night }
 import ./watching { crosses, gap, watch_shot }
 
 type Level = Int where 0 <= it < 8
@@ -108,6 +108,17 @@ test "no door can swing through a wall" {
       }
     }
   }
+}
+
+test "floor 8's pink doors don't cross when one ball pulls both cords" {
+  var night = Night(floors[7].plan), events = List<Event>()
+  night.bowl(shot(2, 100))
+  while night.phase != :ready {
+    night.step(edit events)
+    expect not crosses(night.doors[0].leaf(0), night.doors[2].leaf(0))
+  }
+
+  expect events.has(:tug(0)) and events.has(:tug(2))
 }
 
 // The watcher takes the plan's word for where the walls are, so it wouldn't miss one that's left
