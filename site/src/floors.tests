@@ -110,6 +110,58 @@ test "no door can swing through a wall" {
   }
 }
 
+// The leaf at every angle that it can reach, with its tip moving at most 2 units between them. A
+// revolving door's wings all sweep the same circle.
+fn reach_of(fitting: Fitting) -> List<Line> {
+  (from, to) = if fitting.motion == :revolving {
+    (-pi, pi)
+  } else {
+    (fitting.back_stop(), fitting.stop)
+  }
+
+  steps = ((to - from) * fitting.doorway.length() / 2.0).ceil().to_int() else panic("too wide")
+  List.filled_by(steps + 1, step => fitting.leaf_at(from + (to - from) * F64(step) / F64(steps)))
+}
+
+fn gap_between(a: Line, b: Line) -> F64 {
+  if crosses(a, b) { return 0.0 }
+  min(min(gap(a, b.from), gap(a, b.to)), min(gap(b, a.from), gap(b, a.to)))
+}
+
+// Leaves are 6 units thick. Floor 6's latched door just brushes the hinge of 601's.
+test "no two doors on a floor can meet, at any angles that they can reach" {
+  doors = floors[each(0..8)].plan.doors
+  for i, door in doors {
+    for other in doors[..i] {
+      span = door.doorway.length() + other.doorway.length()
+      if door.doorway.from.distance_to(other.doorway.from) > span + 6.0 { continue }
+      other_leaves = reach_of(other)
+      for leaf in reach_of(door) {
+        expect other_leaves.all(other_leaf => gap_between(leaf, other_leaf) > 5.9)
+      }
+    }
+  }
+}
+
+// Of all aims, 2,108 once served 801 and 557 served 802, and the owner wants at least half as many.
+test "floor 8's pink doors leave plenty of aims that serve their rooms" {
+  set_time_limit(180s)
+  start = Night(floors[7].plan)
+  var serving_801 = 0, serving_802 = 0
+  for power in reverse 10..=100 {
+    if serving_801 >= 1054 and serving_802 >= 279 { break }
+    for halves in -140..=140 {
+      var night = copy start, events = List<Event>()
+      night.bowl(shot(F64(halves) / 2.0, power))
+      while night.phase == :rolling { night.step(edit events) }
+      if night.ledger.entries[0].status != :waiting { serving_801 += 1 }
+      if night.ledger.entries[1].status != :waiting { serving_802 += 1 }
+    }
+  }
+
+  expect serving_801 >= 1054 and serving_802 >= 279
+}
+
 test "floor 8's pink doors don't cross when one ball pulls both cords" {
   var night = Night(floors[7].plan), events = List<Event>()
   night.bowl(shot(2, 100))
