@@ -11,7 +11,6 @@ Roll a ball onto the rug of every lit room. Press on the plan and drag to aim, a
 
 ## Questions for the owner
 
-- **Should doors collide?** On floor 8 the two pink doors swing through each other, as at 2° right and power 100. They could be rehung, or made to collide.
 - **Should a hint be withdrawn when the aim moves?** The porter goes on saying that he has lined up a shot until a ball is bowled.
 - **Should the sound have a limiter?** In about one shot in a hundred, notes that start together add up to more than full volume, and may crackle. Nobody has listened to it.
 
@@ -31,7 +30,7 @@ Roll a ball onto the rug of every lit room. Press on the plan and drag to aim, a
 
 The proofs are about the rules' files, and stop short of the page. They cover any floor plan, but say nothing of a call that panics or never ends. That a cord leads to a door that exists is tested for the eight floors, and checked whenever it's pulled.
 
-These are tested, and not proved: every shot ends; a ball passes through no wall, palm or door, whether that's shut, open, swinging or revolving; every outline on the plan is wall or doorway; a door whose cord is tugged is seen to open; no room with a pull door can be reached with the cords cut; each floor can be done in par without waking anyone, and hints finish it whatever was bowled before; and all that the page shows and does.
+These are tested, and not proved: every shot ends; a ball passes through no wall, palm or door, whether that's shut, open, swinging or revolving; every outline on the plan is wall or doorway; no two doors can meet; a door whose cord is tugged is seen to open; no room with a pull door can be reached with the cords cut; each floor can be done in par without waking anyone, and hints finish it whatever was bowled before; and all that the page shows and does.
 
 ## What the brief left open
 
@@ -40,7 +39,7 @@ These are tested, and not proved: every shot ends; a ball passes through no wall
 - Once a latch has given, its door falls open and stays open. All other doors spring back before the next ball.
 - Only a door that hits its stop or its frame makes a bang, which carries through walls.
 - A cord is tugged by a hit that sets its door turning, though a very feeble one only takes up the slack. If that's a one-way door, the hit has to be a push that leaves it opening.
-- Doors collide with the ball, and not with each other.
+- Doors collide with the ball, and not with each other. They're hung so that no two on a floor can overlap, at any angles that they can reach.
 - Take back and Start over put back the latches and the ledger too. Neither they nor hints cost a star, and every floor is open from the start.
 - Take back undoes Start over, and then goes on through the earlier balls. It only ever returns a floor to a state that it was in. A ball that was still rolling doesn't come back. One that had stopped or reached a rug does, and its doors go on settling. A finished floor comes back without its card. With no ball bowled, Start over does nothing.
 - After a click on the lift or on Sound, and whenever the help closes, the arrows aim and Space bowls. Someone who tabs to a control gets that control's keys.

@@ -152,6 +152,21 @@ test "the whole hotel can be played through its controls" {
   expect tab.texts(css("h2")) == ["Floor 1 Push"] and lift_stars(tab) == [3, 3, 3, 3, 3, 3, 3, 3]
 }
 
+test "floor 8 keeps the stars that it had, and four hints earn all three" {
+  tab = open_game()
+  tab.store(:local, "records", `{"best":{"Penthouse":{"balls":5,"woken":0}}}`)
+  go_to(tab, 8)
+  expect lift_stars(tab)[7] == 2
+  tab.set_frame_rate(10)
+  for _ in 0..4 {
+    tab.click("Hint")
+    tab.click("Bowl")
+    finish_shot(tab)
+  }
+
+  expect card(tab)[3] == "Star: 4 balls, par 4" and lift_stars(tab)[7] == 3
+}
+
 test "two tabs that finish floors at the same time keep each other's stars" {
   (first, second) = (open_game(), open_game())
   go_to(first, 4)

@@ -97,7 +97,7 @@ pub fn penthouse() -> Floor {
   Floor {
     title: "Penthouse",
     tip: "Three suites, a latch and two cords. Follow them, since even the revolving door has one.",
-    route: [shot(-50, 80), shot(-52, 50), shot(-9, 75), shot(14.5, 72)],
+    route: [shot(-50, 80), shot(-52, 50), shot(-9, 75), shot(16, 68)],
     plan: Plan {
       start: point(90, 300),
       hall: corners([(30, 170), (600, 170), (720, 290), (720, 430), (30, 430)]),
@@ -110,9 +110,9 @@ pub fn penthouse() -> Floor {
         asleep(805, "The Maestro", area(390, 15, 650, 170)),
       ],
       doors: [
-        pull_door(line(720, 305, 720, 422), :clockwise),
+        pull_door(line(720, 305, 720, 405), :clockwise),
         Fitting { ..revolving_door(point(430, 340), 70), cord: 0 },
-        pull_door(line(675, 430, 555, 430), :clockwise),
+        pull_door(line(550, 430, 650, 430), :counterclockwise),
         linked_door(line(714, 284, 616, 186), :clockwise, opens: 2),
         latched_door(line(130, 170, 240, 170), :counterclockwise, 50),
         push_door(line(245, 430, 325, 430), :clockwise),
