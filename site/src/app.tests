@@ -209,6 +209,13 @@ test "the top floor's button is in sight on a small phone" {
   expect lamp.x + lamp.width <= 320.0
 }
 
+test "the ball is in sight on a small phone" {
+  tab = open_game()
+  tab.resize(320, 568)
+  ball = tab.bounding_box(css(".ball"))
+  expect ball.y + ball.height <= 568.0
+}
+
 test "nothing runs off the side at any width, in the game, its help or its card" {
   set_time_limit(120s)
   tab = open_game()
