@@ -1,4 +1,4 @@
-import test_tabs { becomes_true, css, open_tab, wait }
+import test_tabs { BrowserTab, becomes_true, css, open_tab, wait }
 import ./playing { aim_shown, bowl, finish_shot, go_to, open_game, remark, rooms, score, take_aim }
 
 with test_tabs
@@ -214,6 +214,44 @@ test "the ball is in sight on a small phone" {
   tab.resize(320, 568)
   ball = tab.bounding_box(css(".ball"))
   expect ball.y + ball.height <= 568.0
+}
+
+fn expect_whole_plan(tab: BrowserTab, width: Int, height: Int) {
+  stage = tab.bounding_box(css(".stage"))
+  expect stage.x >= 0.0 and stage.x + stage.width <= F64(width)
+  expect stage.y >= 0.0 and stage.y + stage.height <= F64(height)
+
+  // A plan that had shrunk to nothing would fit too.
+  expect stage.height >= 400.0 and (stage.height / stage.width - 1.6).abs() < 0.01
+}
+
+test "every floor shows its whole plan on an upright phone of any size" {
+  set_time_limit(120s)
+  tab = open_game()
+  go_to(tab, each(1..=8))
+  for width in [320, 360, 430, 560] {
+    for height in 568..=952 by 24 {
+      tab.resize(width, height)
+      expect_whole_plan(tab, width, height)
+    }
+  }
+}
+
+test "the whole plan stays in sight when the focus goes back to the game" {
+  tab = open_game()
+  tab.resize(320, 568)
+  go_to(tab, 4)
+  expect_whole_plan(tab, 320, 568)
+  tab.click("How to play")
+  tab.press("escape")
+  expect_whole_plan(tab, 320, 568)
+  tab.press("h")
+  expect_whole_plan(tab, 320, 568)
+  tab.set_frame_rate(10)
+  tab.press("space")
+  finish_shot(tab)
+  tab.click("Next floor")
+  expect_whole_plan(tab, 320, 568)
 }
 
 test "nothing runs off the side at any width, in the game, its help or its card" {
