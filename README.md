@@ -43,6 +43,7 @@ These are tested, and not proved: every shot ends; a ball passes through no wall
 - Take back and Start over put back the latches and the ledger too. Neither they nor hints cost a star, and every floor is open from the start.
 - Take back undoes Start over, and then goes on through the earlier balls. It only ever returns a floor to a state that it was in. A ball that was still rolling doesn't come back. One that had stopped or reached a rug does, and its doors go on settling. A finished floor comes back without its card. With no ball bowled, Start over does nothing.
 - After a click on the lift or on Sound, and whenever the help closes, the arrows aim and Space bowls. Someone who tabs to a control gets that control's keys.
+- On an upright phone of 320 by 568 or more, every floor shows its whole plan without scrolling. On a short one, the floor's tip goes below the controls.
 - Best scores and the sound switch are saved. A score is saved as soon as the last room is served, and counts anyone whom that shot has yet to wake. A floor in progress lasts until the page is reloaded.
 
 ## The code

@@ -30,3 +30,11 @@ h2 small { display: block; font: 600 0.75rem var(--font-sans); letter-spacing: 0
   .floor { grid-template: "briefing" "lane" "desk" / minmax(0, 1fr) }
   .lane { width: 100% }
 }
+
+/* On a short phone the tip goes below the controls, so that the plan has the rest of the screen. */
+@media (orientation: portrait) and (max-height: 44rem) {
+  .floor { grid-template-areas: "title" "lane" "tip" "desk"; grid-template-rows: none }
+  .briefing { display: contents }
+  h2 { grid-area: title; margin: 0 }
+  .briefing p { grid-area: tip }
+}

@@ -1,4 +1,4 @@
-import test_tabs { BrowserTab, becomes_true, css, open_tab, wait }
+import test_tabs { BrowserTab, becomes_true, css, open_blank_tab, open_tab, wait }
 import ./playing { aim_shown, bowl, finish_shot, go_to, open_game, remark, rooms, score, take_aim }
 
 with test_tabs
@@ -227,7 +227,9 @@ fn expect_whole_plan(tab: BrowserTab, width: Int, height: Int) {
 
 test "every floor shows its whole plan on an upright phone of any size" {
   set_time_limit(120s)
-  tab = open_game()
+  tab = open_blank_tab()
+  if each(true, false) { tab.add_touch_screen() }
+  tab.visit("/")
   go_to(tab, each(1..=8))
   for width in [320, 360, 430, 560] {
     for height in 568..=952 by 24 {

@@ -13,7 +13,8 @@
 
 /* On a tall screen the plan stands on end, and its words and furniture turn back to stay upright. */
 @media (orientation: portrait) and (max-width: 60rem) {
-  .stage { aspect-ratio: 600 / 960; width: min(100%, max((100dvh - 19rem) / 1.6, 17rem)); margin-inline: auto }
+  /* It leaves room for its controls if it can, and always fits below the header and the title. */
+  .stage { aspect-ratio: 600 / 960; width: min(100%, max((100dvh - 19rem) / 1.6, 17rem), (100dvh - 10.5rem) / 1.6); margin-inline: auto }
   .stage > svg { position: absolute; top: 50%; left: 50%; width: 160%; max-width: none; translate: -50% -50%; rotate: -90deg }
   .stage :global(.upright) { rotate: 90deg }
   .stage :global(:is(.latch, .callout, .handle > *)) { scale: 1.4 }
