@@ -163,6 +163,25 @@ test "the impact that's promised is the impact that the latch gets" {
   expect tab.texts(css(".callout.fleeting")) == ["Held at 44"]
 }
 
+test "the forecast says whether the latch will hold or give" {
+  tab = open_game()
+  go_to(tab, 3)
+  take_aim(tab, 0, 74)
+  expect tab.texts(css(".guide .callout")) == ["Impact 59: holds"]
+  take_aim(tab, 0, 75)
+  expect tab.texts(css(".guide .callout")) == ["Impact 60: gives"]
+}
+
+test "on floor 6, the forecast is clear of the latch's number" {
+  tab = open_game()
+  (width, height) = each((1280, 800), (320, 568))
+  tab.resize(width, height)
+  go_to(tab, 6)
+  take_aim(tab, 0, 75)
+  expect not tab.bounding_box(css(".guide .callout")).overlaps(tab.bounding_box(css(".latch")))
+  expect tab.texts(css(".guide .callout")) == ["Impact 62: gives"]
+}
+
 test "Bowl that's pressed twice sends one ball" {
   tab = open_game()
   tab.double_click("Bowl")
