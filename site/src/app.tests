@@ -182,6 +182,41 @@ test "on floor 6, the forecast is clear of the latch's number" {
   expect tab.texts(css(".guide .callout")) == ["Impact 62: gives"]
 }
 
+fn expect_latches_clear_of(tab: BrowserTab, words: Str) {
+  (box, stage) = (tab.bounding_box(css(words)), tab.bounding_box(css(".stage")))
+  expect tab.bounding_boxes(css(".latch")).all(latch => not latch.overlaps(box))
+  expect box.x >= stage.x and box.x + box.width <= stage.x + stage.width
+  expect box.y >= stage.y and box.y + box.height <= stage.y + stage.height
+}
+
+test "wherever a latch is aimed at or hit, its number and the impact can both be read" {
+  set_time_limit(120s)
+  tab = open_game()
+  (width, height) = each((1280, 800), (320, 568))
+  tab.resize(width, height)
+
+  // Each latched door, with the angles that reach one end of it and the other.
+  (floor, first, last) = each((3, -8, 8), (3, 38, 66), (6, -22, 12), (8, -68, -40))
+  go_to(tab, floor)
+  for degrees in first..=last by 2 {
+    take_aim(tab, F64(degrees), 45)
+    expect_latches_clear_of(tab, ".guide .callout")
+  }
+
+  for degrees in [first + 2, (first + last) / 2, last - 2] {
+    bowl(tab, F64(degrees), 45)
+    expect_latches_clear_of(tab, ".callout.fleeting")
+  }
+}
+
+// The handle and the dotted line go wherever the aim does, so they have to pass underneath.
+test "every latch's number is drawn over the aim's guide" {
+  tab = open_game()
+  (floor, latches) = each((3, 2), (6, 1), (8, 1))
+  go_to(tab, floor)
+  expect tab.count(css(".latch")) == latches and tab.count(css(".guide ~ * .latch")) == latches
+}
+
 test "Bowl that's pressed twice sends one ball" {
   tab = open_game()
   tab.double_click("Bowl")
