@@ -36,6 +36,7 @@ These are tested, and not proved: every shot ends; a ball passes through no wall
 
 - Every ball starts from the same mat, and its shot is over when it stops or touches a rug. A ball that touches a sleeper's rug wakes them.
 - Impact is the speed square to the door, on the same scale as power. Weak hits don't add up.
+- If a latch is the first thing that a shot will meet, the forecast gives the impact and says whether the latch "gives" or "holds". That stands just above the latch's number, and both are drawn over the rest of the aim.
 - Once a latch has given, its door falls open and stays open. All other doors spring back before the next ball.
 - Only a door that hits its stop or its frame makes a bang, which carries through walls.
 - A cord is tugged by a hit that sets its door turning, though a very feeble one only takes up the slack. If that's a one-way door, the hit has to be a push that leaves it opening.

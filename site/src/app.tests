@@ -158,7 +158,7 @@ test "the impact that's promised is the impact that the latch gets" {
   tab = open_game()
   go_to(tab, 3)
   take_aim(tab, 0, 60)
-  expect tab.texts(css(".guide .callout")) == ["Impact 44"]
+  expect tab.texts(css(".guide .callout")) == ["Impact 44: holds"]
   bowl(tab, 0, 60)
   expect tab.texts(css(".callout.fleeting")) == ["Held at 44"]
 }
@@ -183,10 +183,12 @@ test "on floor 6, the forecast is clear of the latch's number" {
 }
 
 fn expect_latches_clear_of(tab: BrowserTab, words: Str) {
-  (box, stage) = (tab.bounding_box(css(words)), tab.bounding_box(css(".stage")))
-  expect tab.bounding_boxes(css(".latch")).all(latch => not latch.overlaps(box))
-  expect box.x >= stage.x and box.x + box.width <= stage.x + stage.width
-  expect box.y >= stage.y and box.y + box.height <= stage.y + stage.height
+  stage = tab.bounding_box(css(".stage"))
+  for box in tab.bounding_boxes(css(words)) {
+    expect tab.bounding_boxes(css(".latch")).all(latch => not latch.overlaps(box))
+    expect box.x >= stage.x and box.x + box.width <= stage.x + stage.width
+    expect box.y >= stage.y and box.y + box.height <= stage.y + stage.height
+  }
 }
 
 test "wherever a latch is aimed at or hit, its number and the impact can both be read" {

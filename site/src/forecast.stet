@@ -1,13 +1,16 @@
 // What the bowler can see of a shot before taking it.
-import ./ball { Aim, Knock }
+import ./ball { Aim }
 import ./geometry { Vector }
 import ./night { Event, Night }
 
 // The rest of the shot is left to the bowler's judgment.
 const sight_past_contact = 170.0
 
+// `door` is a position among the floor's doors.
+pub data LatchKnock { door: Int, impact: Int, gives: Bool }
+
 // `latch_knock` is the blow that a latch will take, if that's the first thing the ball meets.
-pub data Forecast { path: List<Vector> = [], latch_knock: Knock? = none }
+pub data Forecast { path: List<Vector> = [], latch_knock: LatchKnock? = none }
 
 // This plays the shot on a copy of the night, so it can't disagree with the real one.
 pub fn forecast(take night: Night, aim: Aim) -> Forecast {
@@ -24,9 +27,10 @@ pub fn forecast(take night: Night, aim: Aim) -> Forecast {
   Forecast { path, latch_knock: latch_knock(events) }
 }
 
-fn latch_knock(events: [Event]) -> Knock? {
-  :knock(_, knock) = (try events.first()) else return none
-  if knock.answer is :latch_held | :latch_gave { knock } else { none }
+fn latch_knock(events: [Event]) -> LatchKnock? {
+  :knock(door, knock) = (try events.first()) else return none
+  if knock.answer is not :latch_held | :latch_gave { return none }
+  LatchKnock { door, impact: knock.impact, gives: knock.answer == :latch_gave }
 }
 
 // Adds a place to a ball's path, once it's far enough from the last to be worth drawing.

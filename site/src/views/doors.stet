@@ -1,7 +1,7 @@
 // The doors, drawn as an architect would, each with the arc that it swings through.
 import icons { Icon }
 import ../door { Door, Fitting }
-import ../geometry { Line }
+import ../geometry { Vector }
 import ../plan { DoorKind }
 import ./svg
 
@@ -33,14 +33,14 @@ pub view Leaves(door: Door, kind: DoorKind) {
     <path class="edge" d={@outline}/>
     <path class="leaf" d={@outline}/>
     <circle class="hinge" r="5.5" transform={svg.translate(door.fitting.doorway.from)}/>
-    if door.is_latched and door.fitting.latch is some(strength) {
-      <Latch doorway={door.fitting.doorway} strength={strength}/>
-    }
   </g>
 }
 
-view Latch(doorway: Line, strength: Int) {
-  <g transform={svg.translate(doorway.at(0.55))}>
+// Where a latch's number is drawn. A callout that's put here stands just clear of it.
+pub fn latch_place(fitting: Fitting) -> Vector { fitting.doorway.at(0.55) }
+
+pub view Latch(fitting: Fitting, strength: Int) {
+  <g class="kind-latched" transform={svg.translate(latch_place(fitting))}>
     <g class="latch upright">
       <rect x="-25" y="-12" width="50" height="24" rx="12"/>
       <g transform="translate(-19 -7)"><Icon name={icons.lock} width="14" height="14"/></g>

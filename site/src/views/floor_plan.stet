@@ -2,7 +2,7 @@
 import ../gesture
 import ../plan
 import ../session
-import ./doors { Cord, Leaves, Sweep }
+import ./doors { Cord, Latch, Leaves, Sweep }
 import ./marks { Marks }
 import ./rooms { GuestRoom }
 import ./scenery { Carpet, Walls }
@@ -37,8 +37,13 @@ pub view FloorPlan() {
         }
       }
       for i, door in session.night.doors key i { <Leaves door={door} kind={@layout.kind_of(i)}/> }
-      <Marks events={session.visit.events}/>
+      <Marks events={session.visit.events} fittings={@layout.doors}/>
       if session.can_bowl { <AimGuide/> }
+      for i, door in session.night.doors key i {
+        if door.is_latched and door.fitting.latch is some(strength) {
+          <Latch fitting={door.fitting} strength={strength}/>
+        }
+      }
       <BowlingBall ball={session.night.ball} is_spent={session.night.phase is :settling(_)}/>
     </svg>
   </div>

@@ -1,16 +1,19 @@
 // The marks that a shot leaves on the plan, each of which appears as it happens.
 import ../ball { Knock }
+import ../door { Fitting }
 import ../geometry { Vector }
 import ../ledger { Bang }
 import ../night { Event }
+import ./doors { latch_place }
 import ./svg
 
-pub view Marks(events: List<Event>) {
+pub view Marks(events: List<Event>, fittings: List<Fitting>) {
   for i, event in events key i {
     match event {
       :bang(bang) => <Ring bang={bang}/>
-      :knock(_, knock) => if caption(knock) is some(words) {
-        <Callout place={knock.place} words={words} is_fleeting={true}/>
+      :knock(door, knock) => if caption(knock) is some(words) {
+        place = if knock.answer == :latch_held { latch_place(fittings[door]) } else { knock.place }
+        <Callout place={place} words={words} is_fleeting={true}/>
       }
       else => {}
     }

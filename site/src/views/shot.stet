@@ -3,6 +3,7 @@ import ../ball { Ball, radius }
 import ../forecast { forecast }
 import ../gesture
 import ../session
+import ./doors { latch_place }
 import ./marks { Callout }
 import ./svg
 
@@ -30,7 +31,10 @@ pub view AimGuide() {
       <text class="upright" y="5">"{session.aim.power}"</text>
     </g>
     if @ahead.latch_knock is some(knock) {
-      <Callout place={knock.place} words="Impact {knock.impact}"/>
+      <Callout
+        place={latch_place(session.floor.plan.doors[knock.door])}
+        words="Impact {knock.impact}: {if knock.gives { "gives" } else { "holds" }}"
+      />
     }
   </g>
 }
