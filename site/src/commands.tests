@@ -183,3 +183,15 @@ test "a hint is for a room that's still waiting" {
   finish_shot(tab)
   expect rooms(tab, "served") == ["101", "102"]
 }
+
+test "the porter vouches for a shot only while the aim is his" {
+  tab = open_game()
+  bowl(tab, 0, 20)
+  tab.click("Hint")
+  expect aim_shown(tab) == ["1.0° right", "62"]
+  expect remark(tab) == "The porter has lined up a shot for you. Press Bowl."
+  tab.press("left")
+  expect remark(tab) == "The ball stopped before it reached a rug."
+  tab.press("right")
+  expect remark(tab) == "The porter has lined up a shot for you. Press Bowl."
+}
