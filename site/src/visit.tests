@@ -103,3 +103,39 @@ test "a hint passes over a shot that would wake someone, and changes nothing if 
   visit.take_hint([loud, quiet])
   expect visit.aim == quiet
 }
+
+type Hinting = hint | aim(of_route: u8, halves: Nudge, power: Nudge) | other(Move)
+type Nudge = Int where -1 <= it <= 1
+type Hintings = List<Hinting> where it.size <= 16
+
+// The twin does all the same things, but takes each hint's aim without asking for it.
+test "the porter vouches for just the aim that he gave, and otherwise says what he would have" (
+  level: Level,
+  moves: Hintings,
+) {
+  floor = floors[level]
+  var visit = Visit(floor), twin = Visit(floor), given: Aim? = none
+  var trodden = List<Night>(), twin_trodden = List<Night>()
+  for move in [Hinting.hint] + moves {
+    match move {
+      :hint => if visit.night.can_bowl() {
+        visit.take_hint(floor.route)
+        given = visit.aim
+      }
+      :aim(of_route, halves, power) => {
+        near = floor.route[Int(of_route) % floor.par()]
+        visit.aim = shot(near.degrees + F64(halves) / 2.0, near.power + power)
+      }
+      :other(other) => {
+        before = (copy visit.night, trodden.size)
+        make_move(edit visit, edit trodden, floor, other)
+        make_move(edit twin, edit twin_trodden, floor, other)
+        if (visit.night, trodden.size) != before { given = none }
+      }
+    }
+
+    twin.aim = visit.aim
+    vouching = "The porter has lined up a shot for you. Press Bowl."
+    expect visit.remark() == if given == visit.aim { vouching } else { twin.remark() }
+  }
+}
