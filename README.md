@@ -11,7 +11,6 @@ Roll a ball onto the rug of every lit room. Press on the plan and drag to aim, a
 
 ## Questions for the owner
 
-- **Should a hint be withdrawn when the aim moves?** The porter goes on saying that he has lined up a shot until a ball is bowled.
 - **Should the sound have a limiter?** In about one shot in a hundred, notes that start together add up to more than full volume, and may crackle. Nobody has listened to it.
 
 ## The rules, and what's proved
@@ -43,6 +42,7 @@ These are tested, and not proved: every shot ends; a ball passes through no wall
 - Doors collide with the ball, and not with each other. They're hung so that no two on a floor can overlap, at any angles that they can reach.
 - Take back and Start over put back the latches and the ledger too. Neither they nor hints cost a star, and every floor is open from the start.
 - Take back undoes Start over, and then goes on through the earlier balls. It only ever returns a floor to a state that it was in. A ball that was still rolling doesn't come back. One that had stopped or reached a rug does, and its doors go on settling. A finished floor comes back without its card. With no ball bowled, Start over does nothing.
+- The porter says that he has lined up a shot only while the angle and the power are the hint's, and otherwise what he said before the hint. A ball, Take back or Start over ends the hint.
 - After a click on the lift or on Sound, and whenever the help closes, the arrows aim and Space bowls. Someone who tabs to a control gets that control's keys.
 - On an upright phone of 320 by 568 or more, every floor shows its whole plan without scrolling. On a short one, the floor's tip goes below the controls.
 - Best scores and the sound switch are saved. A score is saved as soon as the last room is served, and counts anyone whom that shot has yet to wake. A floor in progress lasts until the page is reloaded.

@@ -17,9 +17,13 @@ pub type Visit {
   pub readonly events: List<Event> = [],
   // Until the next ball, the porter says this in place of a remark on the last one.
   notice: Text? = "Press on the plan and drag to aim. Further is harder. Let go to bowl.",
+  // The shot that the porter lined up, for the night as it now stands.
+  hinted: Aim? = none,
   history: undo.History<Night> = undo.History.new(),
 }
   claim @history.max_steps > 0
+  // A hint never outlasts the night that it was good for.
+  claim if @hinted is some(hint) { @night.can_bowl() and is_useful(@night, hint) }
 
 // The night that Take back would bring back.
 spec fn Visit.night_before(self) -> Night? {
@@ -31,6 +35,7 @@ pub fn Visit.new(floor: Floor) -> Visit { Visit { night: Night(floor.plan) } }
 
 pub fn Visit.remark(self) -> Text {
   if @night.phase == :rolling { return "The ball is on its way…" }
+  if @hinted == @aim { return "The porter has lined up a shot for you. Press Bowl." }
   said = @notice else remarks.remark(@night, @events)
   if @night.is_over() { "{said} This floor is done." } else { said }
 }
@@ -44,6 +49,7 @@ pub fn Visit.bowl(edit self) {
   @trail = [@night.ball.place]
   @events = []
   @notice = none
+  @hinted = none
   @night.bowl(@aim)
 }
 
@@ -85,6 +91,7 @@ pub fn Visit.take_back(edit self) {
   undoes_start_over = @night.balls_bowled == 0
   if not @history.undo(edit @night) { return }
   @events = []
+  @hinted = none
   @notice = if undoes_start_over {
     "The floor is back as it was."
   } else {
@@ -117,7 +124,7 @@ pub fn Visit.take_hint(edit self, route: [Aim]) {
 
   if not @night.can_bowl() { return }
   @aim = route.first_where(aim => is_useful(@night, aim)) else return
-  @notice = "The porter has lined up a shot for you. Press Bowl."
+  @hinted = @aim
 }
 
 fn is_useful(night: Night, aim: Aim) -> Bool {
