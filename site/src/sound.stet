@@ -1,12 +1,14 @@
 // Plays notes through the browser's synthesizer.
 import browser
 import storage
+import ./mixer { Mixer, Tone, faintest }
 import ./notes { Note }
 
 live muted = storage.slot("muted", false)
 pub live is_on = not @muted.value
 
 var audio: AudioContext? = none
+var mix = Mixer()
 
 pub fn toggle() {
   @muted.set(@is_on)
@@ -21,28 +23,27 @@ pub fn warm_up() {
 pub fn play(tune: [Note]) {
   context = @audio else return
   if not @is_on { return }
-  for note in tune { play_note(context, note) }
+  for tone in @mix.add(tune, context.current_time) { play_tone(context, tone) }
 }
 
-fn play_note(context: AudioContext, note: Note) {
-  start = context.current_time + note.delay
-  end = start + note.length
-  tone = match note.voice {
+fn play_tone(context: AudioContext, tone: Tone) {
+  (note, start, end) = (tone.note, tone.start, tone.end())
+  source = match note.voice {
     :thud => OscillatorNode(context, type: :triangle)
     :chime => OscillatorNode(context, type: :sine)
     :buzz => OscillatorNode(context, type: :sawtooth)
   }
 
-  tone.frequency.set_value_at_time(note.pitch, start)
+  source.frequency.set_value_at_time(note.pitch, start)
   if note.voice != :chime {
-    tone.frequency.exponential_ramp_to_value_at_time(note.pitch * 0.6, end)
+    source.frequency.exponential_ramp_to_value_at_time(note.pitch * 0.6, end)
   }
 
   volume = GainNode(context)
-  volume.gain.set_value_at_time(note.volume, start)
-  volume.gain.exponential_ramp_to_value_at_time(0.001, end)
-  tone.connect(volume)
+  volume.gain.set_value_at_time(note.volume * tone.gain, start)
+  volume.gain.exponential_ramp_to_value_at_time(faintest * tone.gain, end)
+  source.connect(volume)
   volume.connect(context.destination)
-  tone.start(start)
-  tone.stop(end)
+  source.start(start)
+  source.stop(end)
 }
