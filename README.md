@@ -9,10 +9,6 @@ Roll a ball onto the rug of every lit room. Press on the plan and drag to aim, a
     stet prove          # proves the claims
     stet release        # writes the site to site/dist
 
-## Questions for the owner
-
-- **Should the sound have a limiter?** In about one shot in a hundred, notes that start together add up to more than full volume, and may crackle. Nobody has listened to it.
-
 ## The rules, and what's proved
 
 | Rule | Proved | Only tested |
@@ -45,6 +41,7 @@ These are tested, and not proved: every shot ends; a ball passes through no wall
 - The porter says that he has lined up a shot only while the angle and the power are the hint's, and otherwise what he said before the hint. A ball, Take back or Start over ends the hint.
 - After a click on the lift or on Sound, and whenever the help closes, the arrows aim and Space bowls. Someone who tabs to a control gets that control's keys.
 - On an upright phone of 320 by 568 or more, every floor shows its whole plan without scrolling. On a short one, the floor's tip goes below the controls.
+- The sound never adds up to more than full volume. Notes that would pass it are turned down as they start, and any others are played as they are.
 - Best scores and the sound switch are saved. A score is saved as soon as the last room is served, and counts anyone whom that shot has yet to wake. A floor in progress lasts until the page is reloaded.
 
 ## The code

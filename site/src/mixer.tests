@@ -6,10 +6,9 @@ import ./notes { Note }
 fn total_at(tones: [Tone], time: F64) -> F64 {
   var total = 0.0
   for tone in tones {
+    if time < tone.start or time >= tone.start + tone.note.length { continue }
     part = (time - tone.start) / tone.note.length
-    if 0.0 <= part < 1.0 {
-      total += tone.gain * tone.note.volume.pow(1.0 - part) * 0.001.pow(part)
-    }
+    total += tone.gain * tone.note.volume.pow(1.0 - part) * 0.001.pow(part)
   }
 
   total

@@ -70,9 +70,11 @@ fn advance(steps: Int) {
   // The bowler may leave before the doors have settled, so the score doesn't wait for the card.
   if has_served and @visit.final_score() is some(score) { progress.enter(@floor, score) }
 
-  sound.play(@visit.events[heard..].flat_map(notes.for_event))
-  if has_served { sound.play(notes.service_bell) }
-  if @night.ledger.woken() > woken { sound.play(notes.grumble) }
+  // These go as one tune, or a bang could take all of the volume and leave none for the bell.
+  var tune = @visit.events[heard..].flat_map(notes.for_event)
+  if has_served { tune.extend(notes.service_bell) }
+  if @night.ledger.woken() > woken { tune.extend(notes.grumble) }
+  sound.play(tune)
 }
 
 fn show_result() {
