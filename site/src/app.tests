@@ -1,4 +1,9 @@
+import math { pi }
 import test_tabs { BrowserTab, becomes_true, css, open_blank_tab, open_tab, wait }
+import ./door { Door }
+import ./floors { floors }
+import ./night { Event, Night }
+import ./views/svg
 import ./playing { aim_shown, bowl, finish_shot, go_to, open_game, remark, rooms, score, take_aim }
 
 with test_tabs
@@ -48,6 +53,60 @@ test "a door is drawn open while the ball passes, and shut afterward" {
   expect tab.count(shut) == 0
   finish_shot(tab)
   expect tab.count(shut) == 1
+}
+
+test "a door whose latch has given is drawn at its stop, away from the mat" {
+  tab = open_game()
+  go_to(tab, 3)
+  bowl(tab, 0, 85)
+  expect tab.count(css(`.leaf[d="M430,250 L530,247.1"]`)) == 1
+}
+
+// Where a door's leaves belong, worked out from its angle alone.
+fn leaves_of(door: Door) -> Text {
+  (hinge, shut) = (door.fitting.doorway.from, door.fitting.doorway.span())
+  turned = if door.fitting.turn == :clockwise { door.angle } else { -door.angle }
+  wings = if door.fitting.motion == :revolving { 4 } else { 1 }
+  List
+    .filled_by(wings, wing => {
+      bearing = shut.y.atan2(shut.x) + turned + F64(wing) * pi / 2.0
+      (x, y) = (hinge.x + shut.length() * bearing.cos(), hinge.y + shut.length() * bearing.sin())
+      "M{hinge.x},{hinge.y} L{x.round_to(1)},{y.round_to(1)}"
+    })
+    .join(" ")
+}
+
+test "all through a shot, every door is drawn at the angle that the rules give it" {
+  set_time_limit(120s)
+  level = each(0..8)
+  tab = open_game()
+  tab.set_frame_rate(10)
+  go_to(tab, level + 1)
+  var night = Night(floors[level].plan), events = List<Event>()
+  for aim in floors[level].route {
+    take_aim(tab, aim.degrees, aim.power)
+    tab.click("Bowl")
+    night.bowl(aim)
+    while night.phase == :rolling {
+      wait(100ms)
+      if tab.count(css(".ball.spent")) == 1 { break }
+
+      // The ball's place tells which step of the shot is showing.
+      shown = tab.attribute(css(".ball"), "transform")
+      while shown != svg.translate(night.ball.place) or not are_drawn(tab, night.doors) {
+        expect night.phase == :rolling
+        night.step(edit events)
+      }
+    }
+
+    _ = night.play_out()
+    finish_shot(tab)
+    expect are_drawn(tab, night.doors)
+  }
+}
+
+fn are_drawn(tab: BrowserTab, doors: [Door]) -> Bool {
+  doors.all(door => tab.count(css(".door > :is(.edge, .leaf)[d='{leaves_of(door)}']")) == 2)
 }
 
 test "a latch shows its strength until it gives, and stays given for the next ball" {
