@@ -2,6 +2,7 @@ import math { pi }
 import test_tabs { BrowserTab, becomes_true, css, open_blank_tab, open_tab, wait }
 import ./door { Door }
 import ./floors { floors }
+import ./geometry { Area, area }
 import ./night { Event, Night }
 import ./views/svg
 import ./playing { aim_shown, bowl, finish_shot, go_to, open_game, remark, rooms, score, take_aim }
@@ -19,6 +20,25 @@ test "a ball that reaches a rug serves that room" {
   bowl(tab, 0, 65)
   expect rooms(tab, "served") == ["101"] and rooms(tab, "waiting") == ["102"]
   expect rooms(tab, "woken").is_empty() and tab.texts(css(".stamp")) == ["SERVED"]
+}
+
+fn rug_shown(tab: BrowserTab, room: Int) -> Area {
+  [x, y, width, height] = ["x", "y", "width", "height"].filter_map(
+    name => tab.attribute(css("[data-room='{room}'] .rug"), name)?.to_float()
+  ) else panic("a rug is a rectangle")
+  area(x, y, x + width, y + height)
+}
+
+test "room 101's rug is drawn clear of its walls" {
+  expect rug_shown(open_game(), 101) == area(754, 224, 896, 376)
+}
+
+test "every rug that's drawn is the one that takes the ball in" {
+  tab = open_game()
+  for level, floor in floors {
+    go_to(tab, level + 1)
+    for room in floor.plan.rooms { expect rug_shown(tab, room.number) == room.rug() }
+  }
 }
 
 test "the sliders say which way the ball will go, and the dotted line goes that way" {
