@@ -13,19 +13,20 @@ Roll a ball onto the rug of every lit room. Press on the plan and drag to aim, a
 
 | Rule | Proved | Only tested |
 |-|-|-|
-| A door never swings beyond its stop. | Every door's angle is always between its stops. A revolving door has none. | Where that angle puts the door on the plan, and that no door's arc crosses a wall. |
+| A door never swings beyond its stop. | Every door's angle is always between its stops. A revolving door has none. | That a door is drawn at the angle that it really has, and that no door's arc crosses a wall. |
 | A door never opens from the wrong side by a direct push. | A shut door stays shut until the ball knocks it, or knocks a door that holds its cord, and a knock on the pull side of a one-way door counts for neither. Only a door whose latch has given opens by itself. A blow on the pull side never speeds the opening of a one-way door that's ajar. A one-way door that's closing doesn't pull its cord. | Working out which side the ball is on, and that a push from the right side, or a cord, does open the door. |
 | Impact strength decides whether a latch gives. | In every step of a shot, a latch gives exactly when its door is knocked from the push side with an impact of its strength or more. Until then the door stays shut, even to a cord. Impact is rounded down. | That a ball which reaches a door knocks it, and working out how fast the two meet. |
 | Latched doors keep their state between shots. | Whenever a ball is put out, every door is still: wide open if its latch has given, and otherwise shut. Nothing moves between shots, bowling and hints leave the doors as they were, and no step of a shot catches a latch again. | That the doors do come to rest, and coming back to a floor. |
 | Take back only returns a floor to a state that it was in. | Take back brings back the last state that was put by. Bowling puts by the state before the ball. Start over puts by the state that it clears, unless a ball is rolling, and with no ball bowled it changes nothing. Hints and the steps of a shot put nothing by. | Going back through several steps, that Start over leaves a fresh floor, and that no card comes back. |
 | Each sleeper is counted as woken at most once. | A guest who's been woken or served keeps that entry through every later step. Each sleeper is either still asleep or counted once. | That the page shows this count. |
 | A bang wakes the sleepers who hear it. | A door bangs exactly when it hits a stop or its frame with its tip at a set speed or more, even once the ball is out of play. A sleeper is woken exactly when a bang is within earshot or their room takes in the ball. | How fast a door swings, where its bang is, how far that carries, and who is within that reach. |
-| A room is served by a ball on its rug. | A waiting guest is served exactly when their room takes in the ball. A room takes in only a ball that touches its rug, and a ball that touches a rug rolls no further. The orders are complete exactly when all have been served. | Working out whether the ball touches a rug. |
+| A room is served by a ball on its rug. | A waiting guest is served exactly when their room takes in the ball. A room takes in only a ball that touches its rug, and a ball that touches a rug rolls no further. The orders are complete exactly when all have been served. | Working out whether the ball touches a rug, and that it's the rug that's drawn. |
+| The porter vouches only for his own shot. | A hint is kept only while it passes the check by which it was chosen, on the floor as it now stands. | That the check picks a shot which helps and wakes nobody, and that he speaks of it only while the aim is the hint's. |
 | Playing again never loses a star. | Entering a score leaves that floor with the greater number of stars, and the others unchanged. | That a finished floor's score is entered, saving it in the browser from one tab or two, and that no two floors share a title. |
 
 The proofs are about the rules' files, and stop short of the page. They cover any floor plan, but say nothing of a call that panics or never ends. That a cord leads to a door that exists is tested for the eight floors, and checked whenever it's pulled.
 
-These are tested, and not proved: every shot ends; a ball passes through no wall, palm or door, whether that's shut, open, swinging or revolving; every outline on the plan is wall or doorway; no two doors can meet; a door whose cord is tugged is seen to open; no room with a pull door can be reached with the cords cut; each floor can be done in par without waking anyone, and hints finish it whatever was bowled before; and all that the page shows and does.
+These are tested, and not proved: every shot ends; a ball passes through no wall, palm or door, whether that's shut, open, swinging or revolving; every outline on the plan is wall or doorway; no two doors can meet; a door whose cord is tugged is seen to open; no room with a pull door can be reached with the cords cut; each floor can be done in par without waking anyone, and hints finish it whatever was bowled before; the mixer keeps the sound within full volume; and all that the page shows and does. No test hears the synthesizer itself.
 
 ## What the brief left open
 
@@ -46,6 +47,6 @@ These are tested, and not proved: every shot ends; a ball passes through no wall
 
 ## The code
 
-It's all in site/src. The rules have no vars or views: door, ball, ledger, night, visit and score. The terms that the night's claims use are in night_terms, and watching.tests follows a shot step by step, apart from the code for collisions. The floors are in lower_floors and upper_floors, each with a route that sets its par and supplies its hints. The page's state is in session, gesture and progress, and its drawing is in views/.
+It's all in site/src. The rules have no vars or views: door, ball, ledger, night, visit, score and mixer. The terms that the night's claims use are in night_terms, and watching.tests follows a shot step by step, apart from the code for collisions. The floors are in lower_floors and upper_floors, each with a route that sets its par and supplies its hints. The page's state is in session, gesture and progress, and its drawing is in views/.
 
 The page uses Stet's look, icons, dialog, tabs, tooltips, shortcuts and undo. It leaves three parts that might have fitted. The ledger is a short list with nothing to sort or filter, so it isn't a data_table. The plan isn't zoomable, because a drag on it aims. And the porter's remark isn't a toast, because it has to stay while the next shot is aimed.
