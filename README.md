@@ -45,6 +45,32 @@ These are tested, and not proved: every shot ends; a ball passes through no wall
 - The sound never adds up to more than full volume. Notes that would pass it are turned down as they start, and any others are played as they are.
 - Best scores and the sound switch are saved. A score is saved as soon as the last room is served, and counts anyone whom that shot has yet to wake. A floor in progress lasts until the page is reloaded.
 
+## The night shift
+
+This is a second way to play, in which every ball counts. Three rules always hold:
+
+- Every call ends exactly once, served or missed, and the takings are the tips earned less 5 for each different guest woken.
+- A ball bowled in a shift is never undone or counted twice.
+- A shift and the ordinary floors never change each other's latches, guests or scores.
+
+The owner gave these too:
+
+- A night's number, from 1 to 9999, alone decides its ten calls. They come from three floors, at least two from each, and no room rings more than twice. Rooms 203, 204, 303, 402, 404, 603, 605, 702 and 704 never ring. Night shift offers the lowest night that isn't finished.
+- A shift begins on its first call's floor, with every latch holding and every guest asleep. Then, and after each shot, calls ring in order until three are waiting. One whose room is already waiting is passed over, and keeps its place.
+- A tip starts at 10, and a ball on the rug earns it as it stands. Once the doors are still, every other waiting tip falls by 1, and a call that reaches 0 is missed. Guests who were served or missed go to sleep, and then new calls ring.
+- A sleeper who's woken stays awake until they ring, and costs 5 once in a shift. A waiting guest can't be woken.
+- The lift goes to the night's three floors, between shots. A ball may be bowled where nobody waits, and a latch that has given stays open all shift. There's no Hint, Take back or Start over.
+- A ball counts from the moment it's bowled, so a reload or Leave shift finishes its shot. A reload returns to the same floor. There's one shift at a time, shared by all tabs. Give up asks first, and records nothing.
+- When all ten calls have ended, a card gives the totals and the night's best takings, which are saved.
+- On an upright phone of 320 by 568 or more, the waiting calls, the takings and the whole plan show without scrolling. In both ways of playing, room numbers and names keep off the rug's border.
+
+And these were left open:
+
+- While there's a shift to go back to, Night shift reads Resume shift. A finished shift lasts until its card is closed, which returns to the ordinary floors. Once its last ball is bowled, it can't be given up.
+- Each tab has its own floor, and leaves or resumes by itself. A new tab opens where the bowler last was. Other tabs show a ball's result as soon as it's bowled, and the tab that bowled it does once the doors are still.
+- The aim stays as it is from floor to floor. Waiting calls are listed in the order that they rang.
+- A guest always orders the same dish. With every night finished, night 1 is offered.
+
 ## The code
 
 It's all in site/src. The rules have no vars or views: door, ball, ledger, night, visit, score and mixer. The terms that the night's claims use are in night_terms, and watching.tests follows a shot step by step, apart from the code for collisions. The floors are in lower_floors and upper_floors, each with a route that sets its par and supplies its hints. The page's state is in session, gesture and progress, and its drawing is in views/.
