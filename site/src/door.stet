@@ -73,6 +73,11 @@ pub fn Door.new(fitting: Fitting) -> Door {
   Door { fitting, angle: 0.0, spin: 0.0, is_latched: fitting.latch is not none }
 }
 
+// A latched door as it comes to rest once its latch has given.
+pub fn Door.fallen_open(fitting: Fitting) -> Door {
+  Door { fitting, angle: fitting.stop, spin: 0.0, is_latched: false }
+}
+
 pub fn Door.is_shut(self) -> Bool { @angle == 0.0 and @spin == 0.0 }
 
 // Once its latch has given, a door falls open and stays open.

@@ -46,6 +46,8 @@ pub type Night {
   pub readonly balls_bowled: Int = 0,
   pub readonly phase: Phase = :ready,
   pause: F64 = 0.0,
+  // In a night shift, balls are bowled even where nobody is waiting.
+  is_in_shift: Bool = false,
 }
   // The doors and the guests are the plan's, in its order.
   claim @doors.size == @plan.doors.size
@@ -74,8 +76,26 @@ pub fn Night.new(plan: Plan) -> Night {
   }
 }
 
-pub fn Night.can_bowl(self) -> Bool { @phase == :ready and not @ledger.is_complete() }
-pub fn Night.is_over(self) -> Bool { @phase == :ready and @ledger.is_complete() }
+// A floor partway through a night shift. `given` has the doors whose latches have given, and
+// `awake` the rooms whose sleepers have been woken.
+pub fn Night.in_shift(plan: Plan, given: [Int], awake: [Int]) -> Night {
+  var night = Night { ..Night(plan), is_in_shift: true }
+  for i, fitting in plan.doors {
+    if given.has(i) and fitting.latch is not none { night.doors[i] = Door.fallen_open(fitting) }
+  }
+
+  for i in 0..plan.rooms.size {
+    if awake.has(i) and plan.rooms[i].order is none { night.ledger.receive(i, 0) }
+  }
+
+  night
+}
+
+pub fn Night.can_bowl(self) -> Bool { @phase == :ready and not @is_over() }
+
+pub fn Night.is_over(self) -> Bool {
+  @phase == :ready and @ledger.is_complete() and not @is_in_shift
+}
 
 // Sends a ball off, unless one is in play or there's nothing left to deliver.
 pub fn Night.bowl(edit self, aim: Aim) {

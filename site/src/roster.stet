@@ -1,6 +1,7 @@
 // Which rooms ring on each night of the night shift.
 import random
 import ./floors { floors }
+import ./plan { Dish, Room }
 
 pub const last_night = 9999
 pub type NightNumber = Int where 1 <= it <= last_night
@@ -15,6 +16,13 @@ pub fn parse_night(text: Str) -> NightNumber? { NightNumber.of(try text.trim().p
 
 // A level is a position among the floors, so room 301 is on level 2.
 pub fn level_of(room: Int) -> Int { room / 100 - 1 }
+
+pub fn find_room(number: Int) -> Room? {
+  (try floors.get(level_of(number))).plan.rooms.first_where(room => room.number == number)
+}
+
+// A guest who sleeps through the ordinary floor has no order there to go by.
+pub fn dish_for(room: Room) -> Dish { room.order else Dish.all[room.number % Dish.all.size] }
 
 // The numbers of the rooms that ring, in order. Best takings are saved by night, so a change to
 // these draws would leave them standing for other calls.
