@@ -1,0 +1,63 @@
+// All that's saved of the night shift: the one shift that's under way, and each night's best.
+import json { Json }
+import ./ball { Aim }
+import ./roster { NightNumber, last_night }
+import ./rounds
+import ./shift { Shift }
+
+// A ball as it leaves the hand. `serial` tells which shift it was bowled in.
+pub data Delivery { id: Text, serial: Int, level: Int, aim: Aim }
+
+pub type Logbook {
+  pub readonly shift: Shift? = none,
+  // This counts the shifts that have begun, which tells two tries at one night apart.
+  pub readonly serial: Int = 0,
+  // The best takings of each night that has been finished.
+  pub readonly best: Map<Int, Int> = Map(),
+}
+
+pub Logbook is Json
+
+pub fn Logbook.new() -> Logbook { Logbook {} }
+
+// With every night finished, this is the first again.
+pub fn Logbook.lowest_unfinished(self) -> NightNumber {
+  for night in 1..=last_night {
+    if not @best.has(night) { return night }
+  }
+
+  1
+}
+
+pub fn Logbook.is_under_way(self) -> Bool { @shift is some(shift) and not shift.is_over() }
+
+// Returns false if another shift is under way.
+pub fn Logbook.begin(edit self, night: NightNumber) -> Bool {
+  if @is_under_way() { return false }
+  @shift = Shift(night)
+  @serial += 1
+  true
+}
+
+pub fn Logbook.can_enter(self, ball: Delivery) -> Bool {
+  ball.serial == @serial
+    and @shift is some(shift)
+    and shift.can_enter(ball.id)
+    and shift.levels().has(ball.level)
+}
+
+// The whole shot is entered at once, with the best if it's the last, so nothing is left to save.
+pub fn Logbook.enter(edit self, ball: Delivery) {
+  if not @can_enter(ball) { return }
+  if edit @shift is some(shift) {
+    shift.enter(ball.id, rounds.outcome_of(shift, ball.level, ball.aim))
+    if shift.is_over() {
+      @best[shift.night] = max(shift.takings(), @best.get(shift.night) else shift.takings())
+    }
+  }
+}
+
+// Drops a shift, whether it's over or given up, unless another has taken its place.
+pub fn Logbook.drop_shift(edit self, serial: Int) {
+  if serial == @serial { @shift = none }
+}
