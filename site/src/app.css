@@ -12,7 +12,8 @@ hgroup p { margin: 0; font: italic 1rem var(--font-heading); color: var(--faint)
 .lane { grid-area: lane; display: grid; align-content: start; gap: 0.6rem; width: min(100%, max((100dvh - 13.5rem) * 1.6, 28rem)); margin-inline: auto }
 
 .briefing { grid-area: briefing }
-h2 { font: 400 1.9rem/1.2 var(--font-heading) }
+.title { display: flex; justify-content: space-between; align-items: center; gap: 0.4rem }
+h2 { margin: 0; font: 400 1.9rem/1.2 var(--font-heading) }
 h2 small { display: block; font: 600 0.75rem var(--font-sans); letter-spacing: 0.2em; text-transform: uppercase; color: var(--brass) }
 .briefing p { margin-top: 0.3rem; color: var(--faint) }
 
@@ -35,6 +36,6 @@ h2 small { display: block; font: 600 0.75rem var(--font-sans); letter-spacing: 0
 @media (orientation: portrait) and (max-height: 44rem) {
   .floor { grid-template-areas: "title" "lane" "tip" "desk"; grid-template-rows: none }
   .briefing { display: contents }
-  h2 { grid-area: title; margin: 0 }
+  .title { grid-area: title }
   .briefing p { grid-area: tip }
 }

@@ -1,12 +1,15 @@
 import widgets/shortcuts
 import widgets/tabs
 import ./commands
+import ./duty
 import ./session
 import ./views/controls { Controls }
 import ./views/desk { Desk }
 import ./views/floor_plan { FloorPlan }
 import ./views/lift { Lift }
 import ./views/result { Result }
+import ./views/shift_button { ShiftButton }
+import ./views/shift_desk { ShiftDesk }
 import ./views/toolbar { Toolbar }
 
 view Page() {
@@ -23,14 +26,17 @@ view Page() {
     </header>
     <tabs.Panel id="floors" class="floor">
       <div class="briefing">
-        <h2><small>"Floor {session.level + 1}"</small> " {session.floor.title}"</h2>
+        <div class="title">
+          <h2><small>"Floor {session.level + 1}"</small> " {session.floor.title}"</h2>
+          <ShiftButton/>
+        </div>
         <p>{session.floor.tip}</p>
       </div>
       <div class="lane">
         <FloorPlan/>
         <Controls/>
       </div>
-      <Desk/>
+      if duty.shift is some(shift) { <ShiftDesk shift={shift}/> } else { <Desk/> }
     </tabs.Panel>
     if session.result is some(score) { <Result score={score}/> }
   </main>

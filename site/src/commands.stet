@@ -2,6 +2,7 @@
 import browser
 import widgets/shortcuts { Command }
 import ./ball { Aim }
+import ./duty
 import ./gesture
 import ./session
 
@@ -19,7 +20,11 @@ pub const all: List<Command<Deed>> = [
   Command { id: :start_over, label: "Start over", keys: "r" },
 ]
 
+fn Deed.is_second_chance(self) -> Bool { self is :take_back | :hint | :start_over }
+
 pub fn run(deed: Deed) {
+  if duty.is_on and deed.is_second_chance() { return }
+
   // A drag that went on would bowl a ball that nobody meant to.
   if deed != :bowl { gesture.call_off() }
   match deed {
@@ -34,7 +39,7 @@ pub fn run(deed: Deed) {
     :start_over => session.start_over()
   }
 
-  if deed is :take_back | :hint | :start_over { resume_play() }
+  if deed.is_second_chance() { resume_play() }
 }
 
 // Space presses whichever button has the focus, and the next thing to do is to bowl. Window.focus

@@ -1,6 +1,7 @@
 import test_tabs { BrowserTab, css, wait }
 import ./playing {
-  aim_shown, bowl, finish_shot, go_to, is_rolling, open_game, remark, rooms, score, take_aim,
+  aim_shown, bowl, finish_shot, go_to, is_rolling, latches, open_game, remark, rooms, score,
+  take_aim,
 }
 
 with test_tabs
@@ -67,10 +68,20 @@ test "the keys play after any button is clicked or tapped, wherever the focus wa
     "Hint",
   ]
 
-  // A button that's added to the page has to be added here. The rest are six floors, Bowl and help.
-  expect tab.count(css("button")) == buttons.size + 8
+  // A button that's added to the page has to be added here. The rest are six floors, Bowl, and
+  // help and Night shift, which open dialogs.
+  expect tab.count(css("button")) == buttons.size + 9
   button = each(buttons)
   if each(true, false) { tab.click(button) } else { tab.tap(button) }
+  expect_keys_to_play(tab)
+}
+
+test "the keys play after each way into the night shift, and out of it" {
+  tab = open_game()
+  tab.click("Night shift")
+  buttons = ["Cancel", "Night shift", "Begin shift", "Leave shift", "Resume shift"]
+  for button in buttons[..each(1, 3, 4, 5)] { tab.press_in(button, "space") }
+  expect not is_rolling(tab)
   expect_keys_to_play(tab)
 }
 
@@ -130,8 +141,6 @@ test "Start over, even while a ball rolls, latches the doors again" {
   wait(5s)
   expect score(tab) == ["0 of 2", "0 par 4", "0"] and tab.texts(css(".latch text")) == ["60", "45"]
 }
-
-fn latches(tab: BrowserTab) -> List<Text> { tab.texts(css(".latch text")) }
 
 test "Take back undoes Start over, and then the balls before it" {
   tab = open_game()

@@ -23,9 +23,7 @@ pub fn finish_shot(tab: BrowserTab) {
 }
 
 pub fn bowl(tab: BrowserTab, degrees: F64, power: Int) {
-  tab.set_frame_rate(10)
-  take_aim(tab, degrees, power)
-  tab.click("Bowl")
+  start_shot(tab, degrees, power)
   finish_shot(tab)
 }
 
@@ -38,3 +36,34 @@ pub fn go_to(tab: BrowserTab, floor: Int) { tab.click(css(".lamp", text: "{floor
 pub fn score(tab: BrowserTab) -> List<Text> { tab.texts(css("aside dd")) }
 
 pub fn remark(tab: BrowserTab) -> Text { tab.texts(css(".remark")).join("") }
+
+pub fn latches(tab: BrowserTab) -> List<Text> { tab.texts(css(".latch text")) }
+
+pub fn begin_night(tab: BrowserTab, night: Int) {
+  tab.click("Night shift")
+  tab.type("Night", "{night}")
+  tab.click("Begin shift")
+}
+
+pub fn open_shift(night: Int = 1) -> BrowserTab {
+  tab = open_game()
+  begin_night(tab, night)
+  tab
+}
+
+// The desk's waiting calls, as in "301 at 9, 103 at 10".
+pub fn calls(tab: BrowserTab) -> Text {
+  (callers, tips) = (tab.texts(css(".calls .caller")), tab.texts(css(".calls .offer b")))
+  List.filled_by(callers.size, i => "{callers[i]} at {tips[i]}").join(", ")
+}
+
+// A shift's served, missed, woken and balls.
+pub fn totals(tab: BrowserTab) -> List<Int> { score(tab).filter_map(figure => figure.to_int()) }
+
+pub fn takings(tab: BrowserTab) -> Text { tab.texts(css(".takings b")).join("") }
+
+pub fn start_shot(tab: BrowserTab, degrees: F64, power: Int) {
+  tab.set_frame_rate(10)
+  take_aim(tab, degrees, power)
+  tab.click("Bowl")
+}

@@ -17,8 +17,9 @@ pub fn parse_night(text: Str) -> NightNumber? { NightNumber.of(try text.trim().p
 // A level is a position among the floors, so room 301 is on level 2.
 pub fn level_of(room: Int) -> Int { room / 100 - 1 }
 
-pub fn find_room(number: Int) -> Room? {
-  (try floors.get(level_of(number))).plan.rooms.first_where(room => room.number == number)
+pub fn room(number: Int) -> Room {
+  rooms = floors[level_of(number)].plan.rooms
+  rooms.first_where(other => other.number == number) else panic("the hotel has no such room")
 }
 
 // A guest who sleeps through the ordinary floor has no order there to go by.

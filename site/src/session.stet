@@ -1,5 +1,6 @@
-// The game that's being played.
+// The game that's being played: an ordinary floor, or else the night shift, which duty.stet keeps.
 import ./ball { Aim }
+import ./duty
 import ./floors { floors }
 import ./night { step_seconds }
 import ./notes
@@ -8,8 +9,9 @@ import ./score { Score }
 import ./sound
 import ./visit { Visit }
 
-pub var level = progress.first_unfinished()
-pub var visit = Visit(floors[@level])
+// These wait, just as they are, while the bowler is on the night shift.
+var ordinary_level = progress.first_unfinished()
+pub var visit = Visit(floors[@ordinary_level])
 
 // This is set from when a floor is finished until its card is put away.
 pub var result: Score? = none
@@ -17,27 +19,34 @@ pub var result: Score? = none
 // A floor that the bowler leaves is just as it was when they come back.
 var parked = Map<Int, Visit>()
 
+pub live level = if duty.is_on { duty.level } else { @ordinary_level }
 pub live floor = floors[@level]
-pub live night = @visit.night
-pub live aim = @visit.aim
-pub live can_bowl = @visit.night.can_bowl()
+pub live night = duty.night else @visit.night
+pub live aim = if duty.is_on { duty.aim } else { @visit.aim }
+pub live trail = if duty.is_on { duty.latest_shot?.trail else [] } else { @visit.trail }
+pub live events = if duty.is_on { duty.latest_shot?.events else [] } else { @visit.events }
+pub live can_bowl = @night.can_bowl()
 
 pub fn go_to(wanted: Int) {
+  if duty.is_on { return duty.ride_to(wanted) }
   dismiss_result()
   if wanted == @level { return }
   @parked[@level] = @visit
-  @level = wanted
+  @ordinary_level = wanted
   @visit = @parked.swap_remove(wanted) else Visit(floors[wanted])
 }
 
-pub fn set_aim(wanted: Aim) { @visit.aim = wanted }
+pub fn set_aim(wanted: Aim) {
+  if duty.is_on { duty.set_aim(wanted) } else { @visit.aim = wanted }
+}
+
 pub fn take_back() { @visit.take_back() }
 pub fn take_hint() { @visit.take_hint(floors[@level].route) }
 pub fn dismiss_result() { @result = none }
 
 pub fn bowl() {
   sound.warm_up()
-  @visit.bowl()
+  if duty.is_on { duty.bowl() } else { @visit.bowl() }
 }
 
 pub fn start_over() {
@@ -46,7 +55,7 @@ pub fn start_over() {
 }
 
 task play_shot {
-  run while @visit.night.phase != :ready
+  run while @night.phase != :ready
 
   var last_frame = await Window.next_frame(), seconds_owed = 0.0
   loop {
@@ -57,24 +66,22 @@ task play_shot {
     last_frame = now
     steps = (seconds_owed / step_seconds).to_int_clamped(0, 1000)
     seconds_owed -= F64(steps) * step_seconds
-    advance(steps)
-    if @visit.is_due_card() { return show_result() }
+    if duty.is_on {
+      duty.advance(steps)
+    } else {
+      advance(steps)
+      if @visit.is_due_card() { return show_result() }
+    }
   }
 }
 
 fn advance(steps: Int) {
-  (heard, served, woken) = (@visit.events.size, @night.ledger.served(), @night.ledger.woken())
-  @visit.advance(steps)
+  served = @night.ledger.served()
+  sound.play(@visit.advance_aloud(steps))
   has_served = @night.ledger.served() > served
 
   // The bowler may leave before the doors have settled, so the score doesn't wait for the card.
   if has_served and @visit.final_score() is some(score) { progress.enter(@floor, score) }
-
-  // These go as one tune, or a bang could take all of the volume and leave none for the bell.
-  var tune = @visit.events[heard..].flat_map(notes.for_event)
-  if has_served { tune.extend(notes.service_bell) }
-  if @night.ledger.woken() > woken { tune.extend(notes.grumble) }
-  sound.play(tune)
 }
 
 fn show_result() {

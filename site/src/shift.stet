@@ -65,6 +65,12 @@ pub fn Shift.waiting(self) -> List<Call> {
   @calls.filter(call => call.is_waiting()).sorted_by(call => call.offered())
 }
 
+pub fn Shift.first_level(self) -> Int { level_of(@calls[0].room) }
+
+pub fn Shift.waiting_on(self, level: Int) -> Size {
+  @calls.count(call => call.is_waiting() and level_of(call.room) == level)
+}
+
 // The night's floors, from the bottom up.
 pub fn Shift.levels(self) -> List<Int> {
   Set.of(@calls.map(call => level_of(call.room))).keys().sorted()

@@ -5,12 +5,15 @@ import ./floors { Floor }
 import ./forecast { extend_path }
 import ./geometry { Vector }
 import ./night { Event, Night, keeps_latches }
+import ./notes { Note }
 import ./remarks
 import ./score { Score }
 
+pub const first_aim = Aim { degrees: 0.0, power: 40 }
+
 pub type Visit {
   pub readonly night: Night,
-  pub aim: Aim = Aim { degrees: 0.0, power: 40 },
+  pub aim: Aim = first_aim,
   // The path of the latest ball stays on the plan, to aim the next one by.
   pub readonly trail: List<Vector> = [],
   // What has happened since the latest ball was bowled.
@@ -32,6 +35,13 @@ spec fn Visit.night_before(self) -> Night? {
 }
 
 pub fn Visit.new(floor: Floor) -> Visit { Visit { night: Night(floor.plan) } }
+
+// A visit that begins as a ball is bowled.
+pub fn Visit.bowling(take night: Night, aim: Aim) -> Visit {
+  var visit = Visit { night, aim }
+  visit.bowl()
+  visit
+}
 
 pub fn Visit.remark(self) -> Text {
   if @night.phase == :rolling { return "The ball is on its way…" }
@@ -62,6 +72,18 @@ pub fn Visit.advance(edit self, steps: Int) {
     @night.step(edit @events)
     if @night.phase == :rolling { extend_path(edit @trail, @night.ball.place) }
   }
+}
+
+// Advances, and returns what those steps sound like.
+pub fn Visit.advance_aloud(edit self, steps: Int) -> List<Note> {
+  (heard, served, woken) = (@events.size, @night.ledger.served(), @night.ledger.woken())
+  @advance(steps)
+
+  // These go as one tune, or a bang could take all of the volume and leave none for the bell.
+  var tune = @events[heard..].flat_map(notes.for_event)
+  if @night.ledger.served() > served { tune.extend(notes.service_bell) }
+  if @night.ledger.woken() > woken { tune.extend(notes.grumble) }
+  tune
 }
 
 // The score is certain as soon as the last room is served. A door may still bang after that, so

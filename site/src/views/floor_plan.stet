@@ -1,4 +1,5 @@
 // The whole floor, in layers from the carpet up.
+import ../duty
 import ../gesture
 import ../plan
 import ../session
@@ -24,7 +25,7 @@ pub view FloorPlan() {
       viewBox="0 0 {plan.width} {plan.height}"
       role="img"
       aria-label="Floor plan"
-      key={session.level}
+      key={(duty.is_on, session.level)}
     >
       <Carpet plan={@layout}/>
       for entry in @entries key entry.room.number { <GuestRoom entry={entry}/> }
@@ -37,7 +38,7 @@ pub view FloorPlan() {
         }
       }
       for i, door in session.night.doors key i { <Leaves door={door} kind={@layout.kind_of(i)}/> }
-      <Marks events={session.visit.events} fittings={@layout.doors}/>
+      <Marks events={session.events} fittings={@layout.doors}/>
       if session.can_bowl { <AimGuide/> }
       for i, door in session.night.doors key i {
         if door.is_latched and door.fitting.latch is some(strength) {

@@ -18,6 +18,10 @@
 .stars { font-size: 0.62rem; line-height: 1.2; color: var(--rule) }
 .stars b { font-weight: 400; color: #ffd678 }
 
+.queue { padding-inline: 0.3rem; font-size: 0.75rem; line-height: 1; color: var(--faint) }
+.queue.ringing { color: #ffd678 }
+
 @media (max-width: 40rem) {
   .lift { flex: 1 0 100%; justify-content: space-between; gap: 0; order: 1 }
+  .lift:has(.queue) { justify-content: space-evenly }
 }

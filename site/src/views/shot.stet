@@ -8,7 +8,7 @@ import ./marks { Callout }
 import ./svg
 
 pub view Trail() {
-  <polyline class="trail" points={svg.points(session.visit.trail)}/>
+  <polyline class="trail" points={svg.points(session.trail)}/>
 }
 
 pub view AimGuide() {

@@ -1,0 +1,102 @@
+// The night shift, as this tab plays it. A ball's whole shot is saved as it's bowled, and what
+// then rolls across the plan is a replay, which can be cut short with nothing lost.
+import json { Json }
+import page
+import storage
+import ./ball { Aim }
+import ./logbook { Delivery, Logbook }
+import ./night { Night }
+import ./roster { NightNumber }
+import ./rounds
+import ./shift { Shift }
+import ./sound
+import ./visit { Visit, first_aim }
+
+// Where the bowler is. `level` is their floor in the shift that has this serial.
+data Post { is_on_duty: Bool = false, serial: Int = 0, level: Int = 0 }
+Post is Json
+
+data Replay { ball: Delivery, before: Shift, visit: Visit }
+
+live saved = storage.slot("shift", Logbook(), area: :unsent)
+
+// A reload comes back to this tab's own post, and a new tab opens at the last that any tab took.
+live own_post = storage.slot("own-post", Post {}, area: :session)
+live last_post = storage.slot("last-post", Post {})
+var post = @own_post.found else @last_post.value
+
+var replay: Replay? = none
+pub var aim = first_aim
+
+pub live book = @saved.value
+pub live is_on = @post.is_on_duty and @book.shift is not none
+
+pub live is_mid_shot = @replay is some(replay)
+  and replay.ball.serial == @book.serial
+  and replay.visit.night.phase != :ready
+
+// The books that the page shows, which don't give away how a shot will end.
+pub live shift: Shift? = if not @is_on { none } else if @is_mid_shot { @replay?.before } else { @book.shift }
+
+pub live level = match @book.shift {
+  some(shift) if @post.serial != @book.serial or not shift.levels().has(@post.level) => shift.first_level()
+  else => @post.level
+}
+
+// This tab's shot leaves its trail and its marks, until any tab bowls another.
+pub live latest_shot: Visit? = if @is_mid_shot or @book.shift?.balls.last() == @replay?.ball.id {
+  @replay?.visit
+} else {
+  none
+}
+
+pub live night: Night? = match @shift {
+  some(_) if @is_mid_shot => @replay?.visit.night
+  some(shift) => rounds.floor_of(shift, @level)
+  none => none
+}
+
+task keep_first_post { @own_post.set(@post) }
+
+fn take_post(is_on_duty: Bool, wanted: Int) {
+  @replay = none
+  @post = Post { is_on_duty, serial: @book.serial, level: wanted }
+  @own_post.set(@post)
+  @last_post.set(@post)
+}
+
+// Returns false if another tab has a shift under way.
+pub fn begin(number: NightNumber) -> Bool {
+  if not @saved.change(it => it.begin(number)) { return false }
+  @aim = first_aim
+  resume()
+  true
+}
+
+pub fn resume() { take_post(true, @level) }
+pub fn leave() { take_post(false, @level) }
+
+pub fn ride_to(wanted: Int) {
+  if not @is_mid_shot and wanted != @level { take_post(true, wanted) }
+}
+
+pub fn set_aim(wanted: Aim) { @aim = wanted }
+
+pub fn bowl() {
+  if @is_mid_shot { return }
+  ball = Delivery { id: page.uuid(), serial: @book.serial, level: @level, aim: @aim }
+
+  // The replay starts from the newest books, which may have a ball that this tab hadn't heard of.
+  before = @saved.change(it => {
+    if not it.can_enter(ball) { return none }
+    earlier = copy it.shift
+    it.enter(ball)
+    earlier
+  }) else return
+
+  @replay = Replay { ball, before, visit: Visit.bowling(rounds.floor_of(before, ball.level), ball.aim) }
+}
+
+pub fn advance(steps: Int) {
+  if edit @replay is some(replay) { sound.play(replay.visit.advance_aloud(steps)) }
+}

@@ -1,0 +1,127 @@
+import test_tabs { BrowserTab, css, role, wait }
+import ./playing {
+  begin_night, bowl, calls, finish_shot, go_to, is_rolling, latches, open_game, open_shift, rooms,
+  score, start_shot, takings, totals,
+}
+
+with test_tabs
+
+fn title(tab: BrowserTab) -> Text { tab.texts(css(".title > h2")).join("") }
+
+test "night 1 opens on floor 1 with three calls, and a ball serves one and rings the next" {
+  tab = open_shift()
+  expect title(tab) == "Floor 1 Push" and tab.texts(css("aside h3")) == ["Night 1"]
+  expect calls(tab) == "102 at 10, 301 at 10, 104 at 10"
+  expect rooms(tab, "waiting") == ["102", "104"] and rooms(tab, "asleep") == ["101", "103", "105"]
+  expect tab.count(css(".room.waiting .dish")) == 2
+  expect tab.texts(css(".lamp")) == ["1", "3", "6"]
+  expect tab.texts(css(".queue")) == ["2 waiting", "1 waiting", "0 waiting"]
+
+  bowl(tab, -39, 50)
+  expect takings(tab) == "10" and totals(tab) == [1, 0, 0, 1]
+  expect rooms(tab, "asleep") == ["101", "102", "105"]
+  expect calls(tab) == "301 at 9, 104 at 9, 103 at 10"
+}
+
+test "anything but a night from 1 to 9999 is refused, and starts nothing" {
+  tab = open_game()
+  tab.click("Night shift")
+  expect tab.value("Night") == "1"
+  tab.type("Night", each("0", "10000", "2.5", ""))
+  tab.press("enter")
+  expect tab.texts(role(:alert)) == ["A night is a whole number from 1 to 9999."]
+  tab.click("Cancel")
+  expect calls(tab) == "" and tab.is_visible("Night shift")
+}
+
+test "H, Z and R change nothing in a shift, nor on the ordinary floor behind it" {
+  tab = open_game()
+  bowl(tab, 0, 65)
+  begin_night(tab, 1)
+  bowl(tab, -39, 50)
+  before = tab.screen()
+  for key in ["h", "z", "r"] {
+    tab.press(key)
+    expect tab.screen() == before
+  }
+
+  tools = ["Hint", "Take back", "Start over"]
+  expect not tools.any(tool => tab.is_visible(tool))
+  tab.click("Leave shift")
+  expect tools.all(tool => tab.is_visible(tool))
+  expect score(tab) == ["1 of 2", "1 par 2", "0"] and tab.value("Power") == "65"
+}
+
+test "the lift waits for the shot, and a ball may be bowled where nobody is waiting" {
+  tab = open_shift()
+  go_to(tab, 6)
+  start_shot(tab, 0, 75)
+  expect tab.count(css("[role=tab]:is(:disabled, [aria-disabled=true])")) == 3
+  tab.press("space")
+  finish_shot(tab)
+  expect title(tab) == "Floor 6 Ajar" and totals(tab) == [0, 0, 0, 1] and latches(tab) == []
+  go_to(tab, 3)
+  expect latches(tab) == ["60", "45"] and tab.attribute(css(".trail"), "points") == ""
+  go_to(tab, 6)
+  expect latches(tab) == [] and tab.count(css("dialog")) == 0
+}
+
+test "a shift and the ordinary floors keep their own latches" {
+  tab = open_shift()
+  go_to(tab, 3)
+  bowl(tab, 0, 85)
+  tab.click("Leave shift")
+  expect title(tab) == "Floor 1 Push"
+  go_to(tab, 3)
+  expect latches(tab) == ["60", "45"]
+  bowl(tab, 55, 70)
+  expect latches(tab) == ["60"]
+  tab.click("Resume shift")
+  expect title(tab) == "Floor 3 Latch" and latches(tab) == ["45"] and totals(tab) == [0, 0, 0, 1]
+  expect calls(tab) == "102 at 9, 301 at 9, 104 at 9"
+}
+
+test "an ordinary ball that's rolling waits out the shift, and counts only on its own floor" {
+  tab = open_game()
+  start_shot(tab, 0, 65)
+  wait(500ms)
+  begin_night(tab, 1)
+  bowl(tab, -39, 50)
+  expect totals(tab) == [1, 0, 0, 1]
+  tab.click("Leave shift")
+  finish_shot(tab)
+  expect rooms(tab, "served") == ["101"] and score(tab) == ["1 of 2", "1 par 2", "0"]
+}
+
+test "a bowler who reloads or leaves during a shot comes back to it finished" {
+  tab = open_shift()
+  start_shot(tab, 0, 100)
+  wait(each(0ms, 500ms, 1200ms))
+  expect is_rolling(tab)
+  if each(true, false) {
+    tab.reload()
+  } else {
+    tab.click("Leave shift")
+    tab.click("Resume shift")
+  }
+
+  for pause in [0s, 10s] {
+    wait(pause)
+    expect title(tab) == "Floor 1 Push" and not is_rolling(tab)
+    expect totals(tab) == [0, 0, 3, 1] and takings(tab) == "−15"
+    expect calls(tab) == "102 at 9, 301 at 9, 104 at 9"
+    expect rooms(tab, "woken") == ["101", "103", "105"]
+  }
+}
+
+test "a reload keeps the shift's floor, and doesn't resume a shift that was left" {
+  tab = open_shift()
+  go_to(tab, 6)
+  tab.reload()
+  expect title(tab) == "Floor 6 Ajar"
+  tab.click("Leave shift")
+  tab.reload()
+  expect title(tab) == "Floor 1 Push" and calls(tab) == ""
+  tab.click("Resume shift")
+  expect title(tab) == "Floor 6 Ajar"
+}

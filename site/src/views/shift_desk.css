@@ -1,0 +1,17 @@
+aside { grid-area: desk }
+aside, .counter { display: grid; align-content: start; gap: 0.9rem }
+
+.board { display: grid; grid-template-columns: 1fr auto; gap: 0.4rem }
+h3, .takings, dt { margin: 0; font: 600 0.7rem/1.4 var(--font-sans); letter-spacing: 0.16em; text-transform: uppercase; color: var(--faint) }
+h3 b, .takings b, dd { display: block; margin: 0; font: 1.9rem/1.1 var(--font-heading); letter-spacing: 0; color: var(--ivory) }
+.takings { text-align: right }
+.takings b { color: #ffd678 }
+.in-debt b { color: #ff9d80 }
+
+.calls { grid-column: 1 / -1; margin: 0; padding: 0; list-style: none; border-top: 1px solid var(--rule) }
+li { display: flex; align-items: center; gap: 0.5rem; margin: 0; padding: 0.35rem 0.4rem; border-bottom: 1px solid var(--rule); font-size: 0.9rem }
+.here { background: #d9ae5a26 }
+.name { flex: 1 }
+.offer { white-space: nowrap; color: #f0cf8c }
+
+dl { display: flex; justify-content: space-between; margin: 0 }

@@ -1,0 +1,45 @@
+// The porter's desk during a night shift, with the waiting calls and the totals.
+import icons { Icon }
+import ../duty
+import ../roster
+import ../shift { Call, Shift }
+import ./rooms { dish_icon }
+
+// A hyphen is easy to miss beside a figure.
+pub fn signed(amount: Int) -> Text { "{amount}".replace("-", "−") }
+
+pub view ShiftDesk(shift: Shift) {
+  <aside aria-label="Desk">
+    <div class="board">
+      <h3>"Night " <b>"{shift.night}"</b></h3>
+      <p class="takings" class.in-debt={shift.takings() < 0}>
+        "Takings " <b>{signed(shift.takings())}</b>
+      </p>
+      <ul class="calls" aria-label="Waiting calls">
+        for call in shift.waiting() key call.room { <WaitingCall call={call}/> }
+      </ul>
+    </div>
+    <div class="counter">
+      <Totals shift={shift}/>
+    </div>
+  </aside>
+}
+
+view WaitingCall(call: Call) {
+  room = roster.room(call.room)
+  <li class.here={roster.level_of(call.room) == duty.level}>
+    <Icon name={dish_icon(roster.dish_for(room))}/>
+    <b class="caller">"{call.room}"</b>
+    <span class="name">" {room.guest} "</span>
+    <span class="offer">"tip " <b>"{call.offered()}"</b></span>
+  </li>
+}
+
+pub view Totals(shift: Shift) {
+  <dl>
+    <div><dt>"Served"</dt><dd>"{shift.served()}"</dd></div>
+    <div><dt>"Missed"</dt><dd>"{shift.missed()}"</dd></div>
+    <div><dt>"Woken"</dt><dd>"{shift.woken.size}"</dd></div>
+    <div><dt>"Balls"</dt><dd>"{shift.balls.size}"</dd></div>
+  </dl>
+}
