@@ -1,3 +1,4 @@
+import widgets/dialog
 import widgets/shortcuts
 import widgets/tabs
 import ./commands
@@ -9,6 +10,7 @@ import ./views/floor_plan { FloorPlan }
 import ./views/lift { Lift }
 import ./views/result { Result }
 import ./views/shift_button { ShiftButton }
+import ./views/shift_card { ShiftCard }
 import ./views/shift_desk { ShiftDesk }
 import ./views/toolbar { Toolbar }
 
@@ -39,5 +41,7 @@ view Page() {
       if duty.shift is some(shift) { <ShiftDesk shift={shift}/> } else { <Desk/> }
     </tabs.Panel>
     if session.result is some(score) { <Result score={score}/> }
+    if duty.shift is some(shift) and shift.is_over() { <ShiftCard shift={shift}/> }
+    <dialog.ConfirmDialog/>
   </main>
 }

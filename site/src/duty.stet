@@ -76,6 +76,11 @@ pub fn begin(number: NightNumber) -> Bool {
 pub fn resume() { take_post(true, @level) }
 pub fn leave() { take_post(false, @level) }
 
+pub fn drop_shift(serial: Int) {
+  @saved.change(it => it.drop_shift(serial))
+  if @book.shift is none { leave() }
+}
+
 pub fn ride_to(wanted: Int) {
   if not @is_mid_shot and wanted != @level { take_post(true, wanted) }
 }

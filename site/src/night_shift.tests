@@ -1,4 +1,5 @@
 import test_tabs { BrowserTab, css, role, wait }
+import ./first_night { whole_night }
 import ./playing {
   begin_night, bowl, calls, finish_shot, go_to, is_rolling, latches, open_game, open_shift, rooms,
   score, start_shot, takings, totals,
@@ -124,4 +125,79 @@ test "a reload keeps the shift's floor, and doesn't resume a shift that was left
   expect title(tab) == "Floor 1 Push" and calls(tab) == ""
   tab.click("Resume shift")
   expect title(tab) == "Floor 6 Ajar"
+}
+
+fn card(tab: BrowserTab) -> Text {
+  tab.texts(css("dialog :is(h2, p, dt, dd)")).join(" ").lower_ascii()
+}
+
+fn waste_balls(tab: BrowserTab, balls: Int) {
+  for _ in 0..balls { bowl(tab, 0, 10) }
+}
+
+test "a whole night ends in a card, earns no star, and keeps its best through a worse one" {
+  set_time_limit(120s)
+  tab = open_shift()
+  for row in whole_night {
+    go_to(tab, row.floor)
+    bowl(tab, row.degrees, row.power)
+    expect takings(tab) == "{row.takings}" and calls(tab) == row.waiting
+  }
+
+  expect card(tab)
+    == "night 1 is over takings of 76 served 10 missed 0 woken 0 balls 13 your best on this night is 76."
+  tab.click("Same night again")
+  expect title(tab) == "Floor 1 Push" and tab.is_focused("Bowl")
+  waste_balls(tab, 20)
+  expect calls(tab) == "305 at 10, 602 at 10, 104 at 10"
+  waste_balls(tab, 10)
+  expect calls(tab) == "302 at 10"
+  waste_balls(tab, 9)
+  start_shot(tab, 0, 10)
+  expect card(tab) == "" and tab.is_disabled("Give up")
+  finish_shot(tab)
+  expect card(tab)
+    == "night 1 is over takings of 0 served 0 missed 10 woken 0 balls 40 your best on this night is 76."
+
+  tab.click("Back to the floors")
+  go_to(tab, 3)
+  expect latches(tab) == ["60", "45"] and tab.texts(css(".stars b")) == List.filled(8, "")
+  tab.reload()
+  tab.click("Night shift")
+  expect tab.value("Night") == "2"
+}
+
+test "a reload during the last shot comes back to the card, and night 9999 has no next" {
+  set_time_limit(120s)
+  tab = open_shift(9998)
+  while card(tab) == "" {
+    start_shot(tab, 0, 10)
+    tab.reload()
+  }
+
+  expect card(tab).ends_with("your best on this night is 0.")
+  tab.click("Next night")
+  expect calls(tab) == "104 at 10, 105 at 10, 101 at 10"
+  while card(tab) == "" { waste_balls(tab, 1) }
+  expect card(tab).starts_with("night 9999 is over")
+  expect tab.texts(css("dialog button")) == ["Same night again", "Back to the floors"]
+}
+
+test "Give up asks first, and then drops the shift and records nothing" {
+  tab = open_shift()
+  bowl(tab, -39, 50)
+  before = tab.screen()
+  tab.click("Give up")
+  tab.click("Keep playing")
+  expect tab.screen() == before and tab.is_focused("Bowl")
+
+  if each(true, false) { start_shot(tab, 39, 50) }
+  tab.click("Give up")
+  tab.click("Give up the shift")
+  wait(10s)
+  expect score(tab) == ["0 of 2", "0 par 2", "0"] and tab.is_focused("Bowl")
+  tab.click("Night shift")
+  expect tab.value("Night") == "1"
+  tab.click("Begin shift")
+  expect totals(tab) == [0, 0, 0, 0] and not is_rolling(tab)
 }

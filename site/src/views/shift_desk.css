@@ -15,3 +15,6 @@ li { display: flex; align-items: center; gap: 0.5rem; margin: 0; padding: 0.35re
 .offer { white-space: nowrap; color: #f0cf8c }
 
 dl { display: flex; justify-content: space-between; margin: 0 }
+
+button { justify-self: end; gap: 0.3rem; border: 1px solid var(--rule); background: var(--panel); color: var(--ivory); font-size: 0.8rem }
+button:enabled:hover { border-color: var(--brass) }

@@ -1,5 +1,7 @@
 // The porter's desk during a night shift, with the waiting calls and the totals.
 import icons { Icon }
+import widgets/dialog
+import ../commands
 import ../duty
 import ../roster
 import ../shift { Call, Shift }
@@ -21,8 +23,28 @@ pub view ShiftDesk(shift: Shift) {
     </div>
     <div class="counter">
       <Totals shift={shift}/>
+      <button disabled={not duty.book.is_under_way()} on.click={give_up()} on.keydown={commands.keep_space(event)}>
+        <Icon name={icons.flag}/>"Give up"
+      </button>
     </div>
   </aside>
+}
+
+action give_up() {
+  skip if running
+
+  // Another tab may finish or replace the shift while the question is up.
+  serial = duty.book.serial
+  is_sure = await dialog.confirm(
+    "Give up this shift?",
+    detail: "Its takings won't be recorded.",
+    accept: "Give up the shift",
+    decline: "Keep playing",
+    is_destructive: true,
+  )
+
+  if is_sure and duty.book.is_under_way() { duty.drop_shift(serial) }
+  commands.resume_play()
 }
 
 view WaitingCall(call: Call) {

@@ -1,0 +1,6 @@
+.ending { width: min(24rem, 100vw - 2rem); text-align: center }
+h2 { margin: 0; font: 400 1.8rem var(--font-heading) }
+.sum { margin: 0.8rem 0 1rem; color: var(--faint) }
+.sum b { display: block; font: 3.4rem/1.1 var(--font-heading); color: #ffd678 }
+.best { margin: 1rem 0 0; font: italic 1rem var(--font-heading); color: var(--faint) }
+footer { display: flex; flex-wrap: wrap; justify-content: center; gap: 0.6rem; margin-top: 1.2rem }
