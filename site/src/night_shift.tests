@@ -1,8 +1,8 @@
 import test_tabs { BrowserTab, css, role, wait }
 import ./first_night { whole_night }
 import ./playing {
-  begin_night, bowl, calls, finish_shot, go_to, is_rolling, latches, open_game, open_shift, rooms,
-  score, start_shot, takings, totals,
+  begin_night, bowl, calls, finish_shot, go_to, is_rolling, latches, open_game, open_shift, remark,
+  rooms, score, start_shot, takings, totals,
 }
 
 with test_tabs
@@ -200,4 +200,36 @@ test "Give up asks first, and then drops the shift and records nothing" {
   expect tab.value("Night") == "1"
   tab.click("Begin shift")
   expect totals(tab) == [0, 0, 0, 0] and not is_rolling(tab)
+}
+
+test "the porter says who rang, what was earned, and who woke at what cost" {
+  tab = open_shift()
+  expect remark(tab) == "Mr Okafor in 102, Lady Ashgrove in 301 and Dr Lindqvist in 104 rang."
+  bowl(tab, 0, 100)
+  expect remark(tab)
+    == "That room wasn't waiting for anything. Mme Duval in 101, The Colonel in 103 and Miss Tanaka in 105 woke up, which costs 15."
+  bowl(tab, -39, 90)
+  expect remark(tab) == "Mr Okafor in 102 tips 9 for onion soup. The Colonel in 103 rang."
+  bowl(tab, -54, 65)
+  expect remark(tab) == "The Colonel in 103 tips 10 for a dry martini. The Ambassador in 601 rang."
+  bowl(tab, -54, 65)
+  expect remark(tab).ends_with(". The Colonel in 103 woke up again, which costs no more.")
+  bowl(tab, -39, 50)
+  expect totals(tab) == [2, 0, 4, 5] and takings(tab) == "−1"
+  tab.reload()
+  expect remark(tab) == "The last ball earned nothing. Mr Okafor in 102 woke up, which costs 5."
+}
+
+test "the porter says who was missed, and that a latch gave" {
+  tab = open_shift()
+  waste_balls(tab, 9)
+  bowl(tab, -39, 50)
+  expect totals(tab) == [1, 2, 0, 10] and takings(tab) == "1"
+  expect remark(tab)
+    == "Mr Okafor in 102 tips 1 for onion soup. "
+      + "You missed Lady Ashgrove in 301 and Dr Lindqvist in 104. "
+      + "The Colonel in 103, Lady Ashgrove in 301 and The Ambassador in 601 rang."
+  go_to(tab, 3)
+  bowl(tab, 0, 80)
+  expect remark(tab) == "The latch gave to an impact of 65, and that door stays open now."
 }

@@ -2,12 +2,50 @@
 import ./ball { Knock }
 import ./door { Answer }
 import ./night { Event, Night }
+import ./roster
+import ./shift { News, Shift }
+
+pub const on_its_way = "The ball is on its way…"
 
 // `events` are those of the latest ball.
 pub fn remark(night: Night, events: [Event]) -> Text {
   woken = night.ledger.entries.filter(entry => entry.status == :woken(night.balls_bowled))
   sentences = [outcome(night, events)] + woken.map(entry => "{entry.room.guest} woke up.")
   sentences.join(" ")
+}
+
+// `events` are those of the latest ball, if it was seen to roll on this floor.
+pub fn shift_remark(shift: Shift, night: Night, events: List<Event>?) -> Text {
+  if night.phase == :rolling { return on_its_way }
+  if night.phase != :ready { return "The doors are settling…" }
+
+  var sentences = List<Text>()
+  if shift.news.calls.first_where(call => call.stage is :served(_)) is some(call) {
+    dish = roster.dish_for(roster.room(call.room))
+    sentences.push("{guests([call.room])} tips {call.earned()} for {dish.label}.")
+  } else if events is some(seen) {
+    sentences.push(outcome(night, seen))
+  } else if not shift.balls.is_empty() {
+    sentences.push("The last ball earned nothing.")
+  }
+
+  missed = shift.news.calls.filter(call => call.stage == :missed).map(call => call.room)
+  rang = shift.news.calls.filter(call => call.is_waiting()).map(call => call.room)
+  if not missed.is_empty() { sentences.push("You missed {guests(missed)}.") }
+  if not shift.news.woken.is_empty() { sentences.push(waking(shift.news)) }
+  if not rang.is_empty() { sentences.push("{guests(rang)} rang.") }
+  sentences.join(" ")
+}
+
+fn waking(news: News) -> Text {
+  if news.cost == 0 { return "{guests(news.woken)} woke up again, which costs no more." }
+  "{guests(news.woken)} woke up, which costs {news.cost}."
+}
+
+fn guests(rooms: [Int]) -> Text {
+  var names = rooms.map(number => "{roster.room(number).guest} in {number}")
+  last = names.pop() else panic("there's nobody to name")
+  if names.is_empty() { last } else { "{names.join(", ")} and {last}" }
 }
 
 // Of all that happened, this tells what the bowler most needs to know.

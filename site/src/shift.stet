@@ -33,6 +33,10 @@ Latch is Json
 // What a ball did: whose rug it reached, which sleepers it woke, and which latches it left open.
 pub data Outcome { reached: Int? = none, woken: List<Int> = [], given: List<Latch> = [] }
 
+// What the latest ball brought. `calls` are those that ended or rang, and `cost` is for the woken.
+pub data News { calls: List<Call> = [], woken: List<Int> = [], cost: Int = 0 }
+News is Json
+
 pub type Shift {
   pub readonly night: NightNumber,
   pub readonly calls: List<Call>,
@@ -42,6 +46,7 @@ pub type Shift {
   pub readonly awake: Set<Int> = Set(),
   pub readonly woken: Set<Int> = Set(),
   pub readonly given: Set<Latch> = Set(),
+  pub readonly news: News,
 }
 
 pub Shift is Json
@@ -49,7 +54,7 @@ pub Shift is Json
 pub fn Shift.new(night: NightNumber) -> Shift {
   var calls = roster.callers(night).map(room => Call { room })
   ring(edit calls)
-  Shift { night, calls }
+  Shift { night, calls, news: News { calls: calls.filter(call => call.is_waiting()) } }
 }
 
 pub fn Shift.served(self) -> Size { @calls.count(call => call.stage is :served(_)) }
@@ -84,6 +89,7 @@ pub fn Shift.enter(edit self, ball: Str, outcome: Outcome) {
   var calls = @calls.map(call => call.after_ball(outcome.reached))
   ring(edit calls)
 
+  paid_for = @woken.size
   @balls.push(ball)
   @given.extend(outcome.given)
   @woken.extend(outcome.woken)
@@ -91,7 +97,22 @@ pub fn Shift.enter(edit self, ball: Str, outcome: Outcome) {
 
   // A guest who rings is no longer counted as awake, and so is asleep once the call has ended.
   @awake.retain(room => not is_waiting(calls, room))
+  @news = News {
+    calls: ended_or_rang(calls, @calls),
+    woken: outcome.woken,
+    cost: cost_of_waking * (@woken.size - paid_for),
+  }
+
   @calls = calls
+}
+
+fn ended_or_rang(calls: [Call], earlier: [Call]) -> List<Call> {
+  var found = List<Call>()
+  for i, call in calls {
+    if call.is_waiting() != earlier[i].is_waiting() { found.push(call) }
+  }
+
+  found
 }
 
 fn Call.after_ball(self, reached: Int?) -> Call {

@@ -44,7 +44,7 @@ pub fn Visit.bowling(take night: Night, aim: Aim) -> Visit {
 }
 
 pub fn Visit.remark(self) -> Text {
-  if @night.phase == :rolling { return "The ball is on its way…" }
+  if @night.phase == :rolling { return remarks.on_its_way }
   if @hinted == @aim { return "The porter has lined up a shot for you. Press Bowl." }
   said = @notice else remarks.remark(@night, @events)
   if @night.is_over() { "{said} This floor is done." } else { said }

@@ -10,7 +10,7 @@ pub view Desk() {
   live ledger = session.night.ledger
 
   <aside aria-label="Ledger">
-    <p class="remark" role="status">{session.visit.remark()}</p>
+    <Remark words={session.visit.remark()}/>
     <Tools/>
     <dl>
       <div>
@@ -31,6 +31,10 @@ pub view Desk() {
       </p>
     }
   </aside>
+}
+
+pub view Remark(words: Str) {
+  <p class="remark" role="status">{words}</p>
 }
 
 view Tools() {

@@ -3,8 +3,11 @@ import icons { Icon }
 import widgets/dialog
 import ../commands
 import ../duty
+import ../remarks { shift_remark }
 import ../roster
+import ../session
 import ../shift { Call, Shift }
+import ./desk { Remark }
 import ./rooms { dish_icon }
 
 // A hyphen is easy to miss beside a figure.
@@ -22,6 +25,7 @@ pub view ShiftDesk(shift: Shift) {
       </ul>
     </div>
     <div class="counter">
+      <Remark words={shift_remark(shift, session.night, duty.latest_shot?.events)}/>
       <Totals shift={shift}/>
       <button disabled={not duty.book.is_under_way()} on.click={give_up()} on.keydown={commands.keep_space(event)}>
         <Icon name={icons.flag}/>"Give up"
