@@ -18,7 +18,7 @@ Post is Json
 
 data Replay { ball: Delivery, before: Shift, visit: Visit }
 
-live saved = storage.slot("shift", Logbook(), area: :unsent)
+live saved = storage.slot("shift", Logbook(), from_text: logbook.parse, area: :unsent, on.outside_change: defend_last_ball())
 
 // A reload comes back to this tab's own post, and a new tab opens at the last that any tab took.
 live own_post = storage.slot("own-post", Post {}, area: :session)
@@ -26,6 +26,7 @@ live last_post = storage.slot("last-post", Post {})
 var post = @own_post.found else @last_post.value
 
 var replay: Replay? = none
+var last_ball: Delivery? = none
 pub var aim = first_aim
 
 pub live book = @saved.value
@@ -58,6 +59,13 @@ pub live night: Night? = match @shift {
 
 task keep_first_post { @own_post.set(@post) }
 
+// Or else this tab would be pulled into the next shift that another begins.
+task leave_dropped_shift {
+  run while @post.is_on_duty and @book.shift is none
+
+  leave()
+}
+
 fn take_post(is_on_duty: Bool, wanted: Int) {
   @replay = none
   @post = Post { is_on_duty, serial: @book.serial, level: wanted }
@@ -76,10 +84,7 @@ pub fn begin(number: NightNumber) -> Bool {
 pub fn resume() { take_post(true, @level) }
 pub fn leave() { take_post(false, @level) }
 
-pub fn drop_shift(serial: Int) {
-  @saved.change(it => it.drop_shift(serial))
-  if @book.shift is none { leave() }
-}
+pub fn drop_shift(serial: Int) { @saved.change(it => it.drop_shift(serial)) }
 
 pub fn ride_to(wanted: Int) {
   if not @is_mid_shot and wanted != @level { take_post(true, wanted) }
@@ -99,7 +104,15 @@ pub fn bowl() {
     earlier
   }) else return
 
+  @last_ball = ball
   @replay = Replay { ball, before, visit: Visit.bowling(rounds.floor_of(before, ball.level), ball.aim) }
+}
+
+// A browser has no lock on its storage, so a tab that bowls at the same moment may save over this
+// tab's ball. It's then entered again, after the other's.
+fn defend_last_ball() {
+  ball = @last_ball else return
+  if @book.can_enter(ball) { @saved.change(it => it.enter(ball)) }
 }
 
 pub fn advance(steps: Int) {

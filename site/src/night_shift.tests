@@ -2,12 +2,10 @@ import test_tabs { BrowserTab, css, role, wait }
 import ./first_night { whole_night }
 import ./playing {
   begin_night, bowl, calls, finish_shot, go_to, is_rolling, latches, open_game, open_shift, remark,
-  rooms, score, start_shot, takings, totals,
+  rooms, score, start_shot, takings, title, totals,
 }
 
 with test_tabs
-
-fn title(tab: BrowserTab) -> Text { tab.texts(css(".title > h2")).join("") }
 
 test "night 1 opens on floor 1 with three calls, and a ball serves one and rings the next" {
   tab = open_shift()

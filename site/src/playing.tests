@@ -67,3 +67,5 @@ pub fn start_shot(tab: BrowserTab, degrees: F64, power: Int) {
   take_aim(tab, degrees, power)
   tab.click("Bowl")
 }
+
+pub fn title(tab: BrowserTab) -> Text { tab.texts(css(".title > h2")).join("") }
