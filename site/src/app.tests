@@ -1,11 +1,13 @@
 import math { pi }
-import test_tabs { BrowserTab, becomes_true, css, open_blank_tab, open_tab, wait }
+import test_tabs { BoundingBox, BrowserTab, becomes_true, css, open_blank_tab, open_tab, wait }
 import ./door { Door }
 import ./floors { floors }
 import ./geometry { Area, area }
 import ./night { Event, Night }
 import ./views/svg
-import ./playing { aim_shown, bowl, finish_shot, go_to, open_game, remark, rooms, score, take_aim }
+import ./playing {
+  aim_shown, bowl, finish_shot, go_to, is_inside, open_game, remark, rooms, score, take_aim,
+}
 
 with test_tabs
 
@@ -38,6 +40,33 @@ test "every rug that's drawn is the one that takes the ball in" {
   for level, floor in floors {
     go_to(tab, level + 1)
     for room in floor.plan.rooms { expect rug_shown(tab, room.number) == room.rug() }
+  }
+}
+
+fn grown(box: BoundingBox, by: F64) -> BoundingBox {
+  BoundingBox {
+    x: box.x - by,
+    y: box.y - by,
+    width: box.width + 2.0 * by,
+    height: box.height + 2.0 * by,
+  }
+}
+
+test "every number and name is inside its room, and off its rug's border and its furniture" {
+  set_time_limit(120s)
+  tab = open_game()
+  (width, height) = each((1280, 800), (740, 360), (320, 568), (430, 932))
+  tab.resize(width, height)
+  for floor in 1..=8 {
+    go_to(tab, floor)
+    (boards, rugs) = (tab.bounding_boxes(css(".boards")), tab.bounding_boxes(css(".rug")))
+    furniture = tab.bounding_boxes(css(".cloth, .bed"))
+    for kind in [".room .number", ".room .guest"] {
+      for i, label in tab.bounding_boxes(css(kind)) {
+        expect is_inside(label, grown(rugs[i], -1.0)) or not label.overlaps(grown(rugs[i], 1.0))
+        expect is_inside(label, boards[i]) and not label.overlaps(grown(furniture[i], -1.0))
+      }
+    }
   }
 }
 

@@ -1,5 +1,5 @@
 // What the page's tests do again and again.
-import test_tabs { BrowserTab, becomes_true, css, open_tab }
+import test_tabs { BoundingBox, BrowserTab, becomes_true, css, open_tab }
 
 // With the sound off, a test can run in the simulated browser, which is quicker.
 pub fn open_game() -> BrowserTab {
@@ -69,3 +69,8 @@ pub fn start_shot(tab: BrowserTab, degrees: F64, power: Int) {
 }
 
 pub fn title(tab: BrowserTab) -> Text { tab.texts(css(".title > h2")).join("") }
+
+pub fn is_inside(box: BoundingBox, outer: BoundingBox) -> Bool {
+  outer.x <= box.x and box.x + box.width <= outer.x + outer.width
+    and outer.y <= box.y and box.y + box.height <= outer.y + outer.height
+}

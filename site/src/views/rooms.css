@@ -7,8 +7,14 @@
 .rug { fill: var(--rug); stroke: var(--trim); stroke-width: 2; transition: fill 0.4s }
 
 text { text-anchor: middle; fill: var(--words) }
-.number { font: 700 17px var(--font-heading); letter-spacing: 2px }
-.guest { font: italic 16px var(--font-heading) }
+.number { font: 700 17px var(--font-heading); letter-spacing: 2px; translate: 0 calc(var(--rug-height) / -2 - 9px) }
+.guest { font: italic 16px var(--font-heading); translate: 0 calc(var(--rug-height) / 2 + 21px) }
+
+/* On end, a rug may be too narrow for a name, and a door that has fallen open may lie below it. */
+@media (orientation: portrait) and (max-width: 60rem) {
+  .guest { translate: 0 calc(var(--rug-width) / -2 - 10px) }
+  .number { translate: 0 calc(var(--rug-width) / -2 + 21px) }
+}
 
 .cloth { fill: #fffaf0; stroke: #0003; stroke-width: 2 }
 .plate { fill: none; stroke: var(--brass); stroke-width: 1.5 }

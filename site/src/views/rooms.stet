@@ -32,14 +32,14 @@ pub view GuestRoom(entry: Entry) {
     <Patch area={@room.area} class="boards"/>
     <Patch area={@room.rug()} class="rug" rx="5"/>
     <g transform={svg.translate(@room.spot())}>
-      <g class="upright">
+      <g class="upright" style.--rug-width="{@room.rug().width()}px" style.--rug-height="{@room.rug().height()}px">
         if @room.order is some(dish) {
           <Table dish={dish} is_served={entry.status != :waiting}/>
         } else {
           <Bed is_woken={entry.status != :asleep}/>
         }
-        <text class="number" y="-53">"{@room.number}"</text>
-        <text class="guest" y="66">{@room.guest}</text>
+        <text class="number">"{@room.number}"</text>
+        <text class="guest">{@room.guest}</text>
       </g>
     </g>
   </g>
