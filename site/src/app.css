@@ -30,6 +30,10 @@ h2 small { display: block; font: 600 0.75rem var(--font-sans); letter-spacing: 0
 @media (orientation: portrait) and (max-width: 60rem) {
   .floor { grid-template: "briefing" "lane" "desk" / minmax(0, 1fr) }
   .lane { width: 100% }
+
+  /* A shift's calls take the title's place above the plan. */
+  .floor.on-duty { grid-template: "board" "lane" "desk" "briefing" / minmax(0, 1fr); row-gap: 0.25rem; padding-top: 0.25rem }
+  .on-duty .briefing { display: flex; flex-direction: column; gap: 0.4rem }
 }
 
 /* On a short phone the tip goes below the controls, so that the plan has the rest of the screen. */

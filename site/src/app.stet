@@ -17,6 +17,13 @@ import ./views/toolbar { Toolbar }
 view Page() {
   var listener = shortcuts.Listener()
 
+  // On a phone, the ways into a shift and out of it may be far below the plan.
+  task show_plan {
+    restart on duty.is_on, duty.shift?.is_over()
+
+    Window.scroll("html", 0, 0)
+  }
+
   <main on.keydown={if @listener.press(event, commands.all) is some(deed) { commands.run(deed) }}>
     <header>
       <hgroup>
@@ -26,7 +33,7 @@ view Page() {
       <Lift/>
       <Toolbar/>
     </header>
-    <tabs.Panel id="floors" class="floor">
+    <tabs.Panel id="floors" class={if duty.is_on { "floor on-duty" } else { "floor" }}>
       <div class="briefing">
         <div class="title">
           <h2><small>"Floor {session.level + 1}"</small> " {session.floor.title}"</h2>

@@ -1,8 +1,8 @@
-import test_tabs { BrowserTab, css, role, wait }
+import test_tabs { BoundingBox, BrowserTab, becomes_true, css, open_blank_tab, role, wait }
 import ./first_night { whole_night }
 import ./playing {
-  begin_night, bowl, calls, finish_shot, go_to, is_rolling, latches, open_game, open_shift, remark,
-  rooms, score, start_shot, takings, title, totals,
+  begin_night, bowl, calls, finish_shot, go_to, is_inside, is_rolling, latches, open_game,
+  open_shift, remark, rooms, score, start_shot, takings, title, totals,
 }
 
 with test_tabs
@@ -230,4 +230,58 @@ test "the porter says who was missed, and that a latch gave" {
   go_to(tab, 3)
   bowl(tab, 0, 80)
   expect remark(tab) == "The latch gave to an impact of 65, and that door stays open now."
+}
+
+fn tips_on_plan(tab: BrowserTab) -> List<Text> {
+  tab.texts(css(".room:has(.tip) :is(.tip, .number)"))
+}
+
+test "the plan shows each waiting room's tip, which stands until the doors are still" {
+  tab = open_shift()
+  bowl(tab, -39, 50)
+  expect tips_on_plan(tab) == ["Tip 10", "103", "Tip 9", "104"]
+  start_shot(tab, 39, 50)
+  expect becomes_true(15s, () => rooms(tab, "served") == ["104"])
+  expect tips_on_plan(tab) == ["Tip 10", "103"] and calls(tab) == "301 at 9, 104 at 9, 103 at 10"
+  finish_shot(tab)
+  expect tips_on_plan(tab) == ["Tip 9", "103"]
+}
+
+test "the calls, the takings and the whole plan are in sight on an upright phone of any size" {
+  set_time_limit(120s)
+  tab = open_blank_tab()
+  if each(true, false) { tab.add_touch_screen() }
+  tab.resize(320, 568)
+  tab.visit("/")
+  begin_night(tab, each(1, 9999))
+  tab.set_frame_rate(10)
+  tab.press("space")
+  finish_shot(tab)
+  for width in [320, 360, 430, 560] {
+    for height in 568..=952 by 48 {
+      tab.resize(width, height)
+      screen = BoundingBox { x: 0.0, y: 0.0, width: F64(width), height: F64(height) }
+      boxes = tab.bounding_boxes(css(".stage, .takings, .calls li"))
+      expect boxes.size == 5 and boxes[0].height >= 400.0
+      for i, box in boxes {
+        expect is_inside(box, screen) and not boxes[..i].any(other => other.overlaps(box))
+      }
+
+      expect not tab.overflows_horizontally(css("html, .board"))
+    }
+  }
+}
+
+test "on a small phone, the plan comes back into sight on leaving a shift or giving it up" {
+  tab = open_shift()
+  tab.resize(320, 568)
+  if each(true, false) {
+    tab.click("Leave shift")
+  } else {
+    tab.click("Give up")
+    tab.click("Give up the shift")
+  }
+
+  screen = BoundingBox { x: 0.0, y: 0.0, width: 320.0, height: 568.0 }
+  expect is_inside(tab.bounding_box(css(".stage")), screen)
 }

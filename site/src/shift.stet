@@ -72,6 +72,10 @@ pub fn Shift.waiting(self) -> List<Call> {
 
 pub fn Shift.first_level(self) -> Int { level_of(@calls[0].room) }
 
+pub fn Shift.tip_at(self, room: Int) -> Int? {
+  @calls.first_where(call => call.room == room and call.is_waiting())?.offered()
+}
+
 pub fn Shift.waiting_on(self, level: Int) -> Size {
   @calls.count(call => call.is_waiting() and level_of(call.room) == level)
 }

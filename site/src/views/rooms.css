@@ -21,6 +21,9 @@ text { text-anchor: middle; fill: var(--words) }
 .dish { color: #6b3410; font-size: 30px }
 .call { fill: none; stroke: #fff; stroke-width: 3; opacity: 0; animation: call 2.2s ease-out infinite }
 
+.tip rect { fill: #38200a }
+.tip text { font: 700 20px var(--font-sans); fill: #ffe3a1 }
+
 .bed { fill: #c5cde0; stroke: #0005; stroke-width: 2 }
 .pillow { fill: #f4f6fb }
 .head { fill: #dcaa82 }

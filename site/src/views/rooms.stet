@@ -25,7 +25,7 @@ pub table status_class(status: Status) -> Literal {
   :woken(_)  => "woken"
 }
 
-pub view GuestRoom(entry: Entry) {
+pub view GuestRoom(entry: Entry, tip: Int?) {
   live room = entry.room
 
   <g class="room {status_class(entry.status)}" data-room={@room.number}>
@@ -35,6 +35,9 @@ pub view GuestRoom(entry: Entry) {
       <g class="upright" style.--rug-width="{@room.rug().width()}px" style.--rug-height="{@room.rug().height()}px">
         if @room.order is some(dish) {
           <Table dish={dish} is_served={entry.status != :waiting}/>
+          if entry.status == :waiting and tip is some(amount) {
+            <g class="tip"><rect x="-36" y="18" width="72" height="24" rx="12"/><text y="37">"Tip {amount}"</text></g>
+          }
         } else {
           <Bed is_woken={entry.status != :asleep}/>
         }
