@@ -8,7 +8,7 @@ import ./session
 
 pub type Deed = bowl | left | right | harder | softer | call_off | take_back | hint | start_over
 
-pub const all: List<Command<Deed>> = [
+const all: List<Command<Deed>> = [
   Command { id: :bowl, label: "Bowl", keys: "space" },
   Command { id: :left, label: "Aim left", keys: "left" },
   Command { id: :right, label: "Aim right", keys: "right" },
@@ -22,8 +22,11 @@ pub const all: List<Command<Deed>> = [
 
 fn Deed.is_second_chance(self) -> Bool { self is :take_back | :hint | :start_over }
 
+// A night shift gives no second chances.
+pub live available = all.filter(command => not (duty.is_on and command.id.is_second_chance()))
+
 pub fn run(deed: Deed) {
-  if duty.is_on and deed.is_second_chance() { return }
+  if not @available.any(command => command.id == deed) { return }
 
   // A drag that went on would bowl a ball that nobody meant to.
   if deed != :bowl { gesture.call_off() }

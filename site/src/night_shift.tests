@@ -285,3 +285,12 @@ test "on a small phone, the plan comes back into sight on leaving a shift or giv
   screen = BoundingBox { x: 0.0, y: 0.0, width: 320.0, height: 568.0 }
   expect is_inside(tab.bounding_box(css(".stage")), screen)
 }
+
+test "the help explains the shift, and lists only the keys that work" {
+  is_in_shift = each(true, false)
+  tab = if is_in_shift { open_shift() } else { open_game() }
+  tab.click("How to play")
+  expect tab.is_visible("The night shift")
+    and tab.has_text(css("dialog"), "Each guest you wake costs 5")
+  expect tab.has_text(css(".shortcuts"), "Hint") == not is_in_shift
+}

@@ -1,5 +1,6 @@
 .help { width: min(46rem, 100vw - 2rem); max-width: none }
 h2 { font: 400 1.7rem var(--font-heading); outline: none }
+h3 { margin: 1.4rem 0 0; font: 400 1.3rem var(--font-heading) }
 p { margin-block: 0.6rem; color: var(--faint) }
 
 .keys { display: grid; grid-template-columns: 3fr 2fr; gap: 2rem; margin-top: 1rem; font-size: 0.9rem }

@@ -3,6 +3,7 @@ import widgets/dialog
 import widgets/shortcuts
 import ../commands
 import ../plan { DoorKind }
+import ../shift { cost_of_waking, full_tip }
 
 table describe(kind: DoorKind) -> (Str, Str) {
   :push      => ("Push", "Opens one way, through its dotted arc, and springs shut.")
@@ -28,8 +29,15 @@ pub view Help(on.close) {
           <li class="kind-{kind.name}"><b>{describe(kind).0}</b> " {describe(kind).1}"</li>
         }
       </ul>
-      <shortcuts.Sheet commands={commands.all}/>
+      <shortcuts.Sheet commands={commands.available}/>
     </div>
+    <h3>"The night shift"</h3>
+    <p>
+      "Press Night shift and choose a night. Its ten calls come from three floors, and up to three wait at once. A ball on a caller's rug earns their tip, which starts at {full_tip}. Each ball takes 1 from every other waiting tip, on all floors, and a call that reaches 0 is missed."
+    </p>
+    <p>
+      "Each guest you wake costs {cost_of_waking}, once in a shift. The lift is free between shots, and a latch that has given stays open. There's no Hint, Take back or Start over, and a ball counts as soon as it's bowled. You can leave and resume later. Finish a night to save your best takings."
+    </p>
     <footer><button class="primary" on.click={on.close()}>"Back to the corridor"</button></footer>
   </dialog.Dialog>
 }
