@@ -24,7 +24,9 @@ view Page() {
     Window.scroll("html", 0, 0)
   }
 
-  <main on.keydown={if @listener.press(event, commands.available) is some(deed) { commands.run(deed) }}>
+  <main
+    on.keydown={if @listener.press(event, commands.available) is some(deed) { commands.run(deed) }}
+  >
     <header>
       <hgroup>
         <h1>"Push, Pull " <i>"&"</i> " Revolve"</h1>

@@ -18,7 +18,13 @@ Post is Json
 
 data Replay { ball: Delivery, before: Shift, visit: Visit }
 
-live saved = storage.slot("shift", Logbook(), from_text: logbook.parse, area: :unsent, on.outside_change: defend_last_ball())
+live saved = storage.slot(
+  "shift",
+  Logbook(),
+  from_text: logbook.parse,
+  area: :unsent,
+  on.outside_change: defend_last_ball(),
+)
 
 // A reload comes back to this tab's own post, and a new tab opens at the last that any tab took.
 live own_post = storage.slot("own-post", Post {}, area: :session)
@@ -37,10 +43,17 @@ pub live is_mid_shot = @replay is some(replay)
   and replay.visit.night.phase != :ready
 
 // The books that the page shows, which don't give away how a shot will end.
-pub live shift: Shift? = if not @is_on { none } else if @is_mid_shot { @replay?.before } else { @book.shift }
+pub live shift: Shift? = if not @is_on {
+  none
+} else if @is_mid_shot {
+  @replay?.before
+} else {
+  @book.shift
+}
 
 pub live level = match @book.shift {
-  some(shift) if @post.serial != @book.serial or not shift.levels().has(@post.level) => shift.first_level()
+  some(shift) if @post.serial != @book.serial or not shift.levels().has(@post.level) =>
+    shift.first_level()
   else => @post.level
 }
 
@@ -105,7 +118,11 @@ pub fn bowl() {
   }) else return
 
   @last_ball = ball
-  @replay = Replay { ball, before, visit: Visit.bowling(rounds.floor_of(before, ball.level), ball.aim) }
+  @replay = Replay {
+    ball,
+    before,
+    visit: Visit.bowling(rounds.floor_of(before, ball.level), ball.aim),
+  }
 }
 
 // A browser has no lock on its storage, so a tab that bowls at the same moment may save over this

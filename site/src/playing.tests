@@ -71,6 +71,8 @@ pub fn start_shot(tab: BrowserTab, degrees: F64, power: Int) {
 pub fn title(tab: BrowserTab) -> Text { tab.texts(css(".title > h2")).join("") }
 
 pub fn is_inside(box: BoundingBox, outer: BoundingBox) -> Bool {
-  outer.x <= box.x and box.x + box.width <= outer.x + outer.width
-    and outer.y <= box.y and box.y + box.height <= outer.y + outer.height
+  outer.x <= box.x
+    and box.x + box.width <= outer.x + outer.width
+    and outer.y <= box.y
+    and box.y + box.height <= outer.y + outer.height
 }

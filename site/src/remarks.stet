@@ -38,7 +38,10 @@ pub fn shift_remark(shift: Shift, night: Night, events: List<Event>?) -> Text {
 }
 
 fn waking(news: News) -> Text {
-  if news.cost == 0 { return "{guests(news.woken)} woke up again, which costs no more." }
+  if news.cost == 0 {
+    return "{guests(news.woken)} woke up again, which costs no more."
+  }
+
   "{guests(news.woken)} woke up, which costs {news.cost}."
 }
 

@@ -28,7 +28,9 @@ pub view FloorPlan() {
       key={(duty.is_on, session.level)}
     >
       <Carpet plan={@layout}/>
-      for entry in @entries key entry.room.number { <GuestRoom entry={entry} tip={duty.shift?.tip_at(entry.room.number)}/> }
+      for entry in @entries key entry.room.number {
+        <GuestRoom entry={entry} tip={duty.shift?.tip_at(entry.room.number)}/>
+      }
       for i, fitting in @layout.doors key i { <Sweep fitting={fitting} kind={@layout.kind_of(i)}/> }
       <Trail/>
       <Walls plan={@layout}/>

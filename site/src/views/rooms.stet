@@ -32,11 +32,18 @@ pub view GuestRoom(entry: Entry, tip: Int?) {
     <Patch area={@room.area} class="boards"/>
     <Patch area={@room.rug()} class="rug" rx="5"/>
     <g transform={svg.translate(@room.spot())}>
-      <g class="upright" style.--rug-width="{@room.rug().width()}px" style.--rug-height="{@room.rug().height()}px">
+      <g
+        class="upright"
+        style.--rug-width="{@room.rug().width()}px"
+        style.--rug-height="{@room.rug().height()}px"
+      >
         if @room.order is some(dish) {
           <Table dish={dish} is_served={entry.status != :waiting}/>
           if entry.status == :waiting and tip is some(amount) {
-            <g class="tip"><rect x="-36" y="18" width="72" height="24" rx="12"/><text y="37">"Tip {amount}"</text></g>
+            <g class="tip">
+              <rect x="-36" y="18" width="72" height="24" rx="12"/>
+              <text y="37">"Tip {amount}"</text>
+            </g>
           }
         } else {
           <Bed is_woken={entry.status != :asleep}/>

@@ -27,7 +27,13 @@ pub view ShiftButton() {
 
   <button class="switch" on.click={press()} on.keydown={commands.keep_space(event)}>
     <Icon name={if duty.is_on { icons.door_open } else { icons.moon_star }}/>
-    if duty.is_on { "Leave shift" } else if duty.book.shift is none { "Night shift" } else { "Resume shift" }
+    if duty.is_on {
+      "Leave shift"
+    } else if duty.book.shift is none {
+      "Night shift"
+    } else {
+      "Resume shift"
+    }
   </button>
   if @is_asking { <NightPicker on.close={stop_asking()}/> }
 }
@@ -49,10 +55,18 @@ view NightPicker(on.close) {
   <dialog.Dialog class="picker" aria-label="Choose a night" on.close={on.close()}>
     <form on.submit={begin()}>
       <h2>"The night shift"</h2>
-      <p>"Ten calls come from three floors. Their tips fall with every ball, and no ball can be taken back."</p>
+      <p>
+        "Ten calls come from three floors. Their tips fall with every ball, and no ball can be taken back."
+      </p>
       <label>
         "Night"
-        <input inputmode="numeric" autocomplete="off" autofocus aria-invalid={@refusal is not none} value={edit @typed}/>
+        <input
+          inputmode="numeric"
+          autocomplete="off"
+          autofocus
+          aria-invalid={@refusal is not none}
+          value={edit @typed}
+        />
       </label>
       if @refusal is some(refusal) { <p class="refusal" role="alert">{refusal}</p> }
       <footer>

@@ -27,7 +27,11 @@ pub view ShiftDesk(shift: Shift) {
     <div class="counter">
       <Remark words={shift_remark(shift, session.night, duty.latest_shot?.events)}/>
       <Totals shift={shift}/>
-      <button disabled={not duty.book.is_under_way()} on.click={give_up()} on.keydown={commands.keep_space(event)}>
+      <button
+        disabled={not duty.book.is_under_way()}
+        on.click={give_up()}
+        on.keydown={commands.keep_space(event)}
+      >
         <Icon name={icons.flag}/>"Give up"
       </button>
     </div>
@@ -53,6 +57,7 @@ action give_up() {
 
 view WaitingCall(call: Call) {
   room = roster.room(call.room)
+
   <li class.here={roster.level_of(call.room) == duty.level}>
     <Icon name={dish_icon(roster.dish_for(room))}/>
     <b class="caller">"{call.room}"</b>
