@@ -2,7 +2,7 @@
 
 A game in a web page, drawn in SVG. Room service at this hotel goes by bowling ball, through eight floors of swinging, latching, linked and revolving doors. It's written in Stet, whose pages are experimental, and it has been tried only in Chromium.
 
-Roll a ball onto the rug of every lit room. Press on the plan and drag to aim, and let go to bowl, or use the sliders, or the arrow keys and Space. A dotted line shows the shot to just past its first contact. A floor has three stars: for serving every room, for waking nobody, and for keeping to par.
+Roll a ball onto the rug of every lit room. Press on the plan and drag to aim, and let go to bowl, or use the sliders, or the arrow keys and Space. A dotted line shows the shot to just past its first contact. A floor has three stars: for serving every room, for waking nobody, and for keeping to par. Night shift is a second way to play, for tips.
 
     stet run --watch    # serves it at http://127.0.0.1:8080, and needs Node 22.15 or later
     stet test           # runs the tests, some of them in Chromium
@@ -70,9 +70,20 @@ And these were left open:
 - Each tab has its own floor, and leaves or resumes by itself. A new tab opens where the bowler last was. Other tabs show a ball's result as soon as it's bowled, and the tab that bowled it does once the doors are still.
 - The aim stays as it is from floor to floor. Waiting calls are listed in the order that they rang.
 - A guest always orders the same dish. With every night finished, night 1 is offered.
+- On an upright phone, the calls and takings stand where the floor's title was. The title and Leave shift are below the desk, and the page scrolls back to the plan on the way into or out of a shift.
+- If two tabs bowl at the same moment and one saves over the other, the lost ball is entered again, after the other, so long as its tab is still open and a call is left. If the browser can't save, the page says so, and what wasn't saved lasts only until a reload.
+
+| Rule | Proved | Only tested |
+|-|-|-|
+| Every call ends exactly once. | With each ball that's entered, a waiting call is served at its tip if the ball reached its room, and otherwise loses 1 or is missed. A call that has ended stays so. The shift is over exactly when all are served or missed, and until then somebody is waiting. | Working out which room a ball reached, and that a ball can reach every room that rings. |
+| Calls ring until three are waiting. | At most three wait, no two in one room, and each starts at 10. A call that hasn't rung is held up by three others, or by its own room. | That they ring in order, and each night's list, for all 9999. |
+| The takings are the tips less 5 for each different guest woken. | That sum, and that the guests who are charged for are exactly those whom an entered ball woke. Nobody who's waiting is also listed as awake. | Working out whom a ball woke, and who sleeps or stays awake afterward. |
+| A ball is never undone or counted twice. | Entering a ball adds it after the earlier ones or changes nothing, and no ball is listed twice. A new shift doesn't replace one that's under way. | That a ball is entered and saved as it's bowled, and reloads, leaving, and tabs that bowl at once. |
+| A night's best is kept. | The ball that ends a shift leaves a best of at least its takings. No best is lost or lowered, and a new one is a finished shift's takings. Beginning or dropping a shift changes none. | Saving it, and which night is offered. |
+| A shift and the ordinary floors leave each other alone. | Nothing. They're separate values, saved under separate keys. | All of it, and that a latch stays open on the plan all shift. |
 
 ## The code
 
-It's all in site/src. The rules have no vars or views: door, ball, ledger, night, visit, score and mixer. The terms that the night's claims use are in night_terms, and watching.tests follows a shot step by step, apart from the code for collisions. The floors are in lower_floors and upper_floors, each with a route that sets its par and supplies its hints. The page's state is in session, gesture and progress, and its drawing is in views/.
+It's all in site/src. The rules have no vars or views: door, ball, ledger, night, visit, score and mixer, and for the night shift, roster, shift, rounds and logbook. In the code, a Night is one floor in play, and a Shift is the books of a whole night shift. The terms that the night's claims use are in night_terms, and watching.tests follows a shot step by step, apart from the code for collisions. The floors are in lower_floors and upper_floors, each with a route that sets its par and supplies its hints. The page's state is in session, duty (for the shift), gesture and progress, and its drawing is in views/.
 
-The page uses Stet's look, icons, dialog, tabs, tooltips, shortcuts and undo. It leaves three parts that might have fitted. The ledger is a short list with nothing to sort or filter, so it isn't a data_table. The plan isn't zoomable, because a drag on it aims. And the porter's remark isn't a toast, because it has to stay while the next shot is aimed.
+The page uses Stet's look, icons, dialog, tabs, tooltips, shortcuts and undo. It leaves three parts that might have fitted. The ledger and the waiting calls are short lists with nothing to sort or filter, so neither is a data_table. The plan isn't zoomable, because a drag on it aims. And the porter's remark isn't a toast, because it has to stay while the next shot is aimed.

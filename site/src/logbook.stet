@@ -40,6 +40,13 @@ pub fn Logbook.is_under_way(self) -> Bool { @shift is some(shift) and not shift.
 
 // Returns false if another shift is under way.
 pub fn Logbook.begin(edit self, night: NightNumber) -> Bool {
+  claim result == not (old @shift is some(shift) and not shift.is_over())
+  claim if result {
+    @shift?.night == night and identical(@best, old @best)
+  } else {
+    identical(self, old self)
+  }
+
   if @is_under_way() { return false }
   @shift = Shift(night)
   @serial += 1
@@ -55,6 +62,29 @@ pub fn Logbook.can_enter(self, ball: Delivery) -> Bool {
 
 // The whole shot is entered at once, with the best if it's the last, so nothing is left to save.
 pub fn Logbook.enter(edit self, ball: Delivery) {
+  // A ball is added after those that were there, or else nothing changes.
+  claim if old @can_enter(ball) {
+    old @shift is some(before) and @shift is some(after) and after.balls == before.balls + [ball.id]
+  } else {
+    identical(self, old self)
+  }
+
+  claim not @can_enter(ball)
+
+  // No best is lost or lowered, and a new one is the takings of a shift that's over.
+  claim every night, takings in old @best { @best.get(night) is some(now) and now >= takings }
+  claim every night, takings in @best {
+    (old @best).get(night) == takings
+      or (@shift is some(shift)
+        and shift.is_over()
+        and shift.night == night
+        and shift.takings() == takings)
+  }
+
+  claim if old @can_enter(ball) and @shift is some(shift) and shift.is_over() {
+    @best.get(shift.night) is some(best) and best >= shift.takings()
+  }
+
   if not @can_enter(ball) { return }
   if edit @shift is some(shift) {
     shift.enter(ball.id, rounds.outcome_of(shift, ball.level, ball.aim))
@@ -66,5 +96,7 @@ pub fn Logbook.enter(edit self, ball: Delivery) {
 
 // Drops a shift, whether it's over or given up, unless another has taken its place.
 pub fn Logbook.drop_shift(edit self, serial: Int) {
+  claim identical(@best, old @best) and (serial == @serial or identical(self, old self))
+
   if serial == @serial { @shift = none }
 }

@@ -48,8 +48,33 @@ pub type Shift {
   pub readonly given: Set<Latch> = Set(),
   pub readonly news: News,
 }
+  // allow(slow-guard): a night has ten calls.
+  claim count_waiting(@calls) <= most_waiting
+    and waits_once(@calls)
+    and every call in @calls { is_not_overdue(call, @calls) }
+  // allow(slow-guard): a night has ten calls.
+  claim every room in @awake { @woken.has(room) and not is_waiting(@calls, room) }
+  // No ball is counted twice.
+  // allow(slow-guard): ten calls last at most a hundred balls.
+  claim every later in 0..@balls.size {
+    every earlier in 0..later { @balls[earlier] != @balls[later] }
+  }
 
 pub Shift is Json
+
+// No room has two calls waiting, so a ball can't earn two tips.
+spec fn waits_once(calls: [Call]) -> Bool {
+  every i, one in calls {
+    every j, other in calls {
+      i == j or one.room != other.room or not (one.is_waiting() and other.is_waiting())
+    }
+  }
+}
+
+// A call that hasn't rung is held up by three others, or by one from its own room.
+spec fn is_not_overdue(call: Call, calls: [Call]) -> Bool {
+  call.stage != :to_ring or count_waiting(calls) == most_waiting or is_waiting(calls, call.room)
+}
 
 pub fn Shift.new(night: NightNumber) -> Shift {
   var calls = roster.callers(night).map(room => Call { room })
@@ -59,9 +84,20 @@ pub fn Shift.new(night: NightNumber) -> Shift {
 
 pub fn Shift.served(self) -> Size { @calls.count(call => call.stage is :served(_)) }
 pub fn Shift.missed(self) -> Size { @calls.count(call => call.stage == :missed) }
-pub fn Shift.is_over(self) -> Bool { @calls.all(call => call.has_ended()) }
+
+pub fn Shift.is_over(self) -> Bool {
+  claim result == (@served() + @missed() == @calls.size)
+
+  // A shift never stalls, with calls to come and nobody to serve.
+  claim result or any call in @calls { call.is_waiting() }
+
+  @calls.all(call => call.has_ended())
+}
 
 pub fn Shift.takings(self) -> Int {
+  claim result
+    == @calls.sum(call => if call.stage is :served(tip) { Int(tip) } else { 0 }) - 5 * @woken.size
+
   @calls.sum(call => call.earned()) - cost_of_waking * @woken.size
 }
 
@@ -89,6 +125,31 @@ pub fn Shift.can_enter(self, ball: Str) -> Bool { not @is_over() and not @balls.
 
 // Enters a ball whose doors are still, unless it has been entered before.
 pub fn Shift.enter(edit self, ball: Str, outcome: Outcome) {
+  spec is_new = not old @is_over() and not (old @balls).has(ball)
+  claim if is_new { @balls == old @balls + [ball] } else { identical(self, old self) }
+  claim @night == old @night and @calls.size == old @calls.size
+
+  // A call rings, waits and then ends, and one that has ended stays as it is.
+  claim if is_new {
+    every i, before in old @calls {
+      @calls[i].room == before.room and match before.stage {
+        :to_ring => @calls[i].stage is :to_ring | :waiting(10)
+        :waiting(tip) if outcome.reached == before.room => @calls[i].stage == :served(tip)
+        :waiting(1) => @calls[i].stage == :missed
+        :waiting(tip) => @calls[i].stage is :waiting(fallen) and fallen == tip - 1
+        else => @calls[i].stage == before.stage
+      }
+    }
+  }
+
+  claim if is_new {
+    every room: Int {
+      @woken.has(room) == ((old @woken).has(room) or outcome.woken.has(room))
+    }
+  }
+
+  claim every latch in old @given { @given.has(latch) }
+
   if not @can_enter(ball) { return }
   var calls = @calls.map(call => call.after_ball(outcome.reached))
   ring(edit calls)
@@ -132,6 +193,14 @@ pub fn is_waiting(calls: [Call], room: Int) -> Bool {
 fn count_waiting(calls: [Call]) -> Size { calls.count(call => call.is_waiting()) }
 
 fn ring(edit calls: List<Call>) {
+  proved require count_waiting(calls) <= most_waiting and waits_once(calls)
+  claim count_waiting(calls) <= most_waiting and waits_once(calls)
+  claim every call in calls { is_not_overdue(call, calls) }
+  claim calls.size == old calls.size and every i, before in old calls {
+    calls[i] == before
+      or (before.stage == :to_ring and calls[i] == Call { ..before, stage: :waiting(full_tip) })
+  }
+
   for i in 0..calls.size {
     if calls[i].stage == :to_ring
         and count_waiting(calls) < most_waiting
