@@ -8,5 +8,5 @@ p { margin: 0; color: var(--faint) }
 
 /* On a phone it overhangs the floor's title, so that it takes no height from the plan. */
 @media (max-width: 60rem) {
-  .switch { margin-block: -0.35rem -0.2rem }
+  .switch { height: 1.6rem; margin-top: -0.25rem; padding-inline: 0.4rem }
 }
