@@ -20,11 +20,13 @@ pub Logbook is Json
 
 pub fn Logbook.new() -> Logbook { Logbook {} }
 
-// A shift whose calls aren't its night's may name rooms that the hotel doesn't have.
+// A shift whose calls aren't its night's may name rooms that the hotel doesn't have, so it's
+// dropped. The best takings stay.
 pub fn parse(text: Str) -> Logbook? {
   book = try json.try_decode<Logbook>(text)
   shift = book.shift else return book
-  if shift.calls.map(call => call.room) == roster.callers(shift.night) { book } else { none }
+  if shift.calls.map(call => call.room) == roster.callers(shift.night) { return book }
+  Logbook { ..book, shift: none }
 }
 
 // With every night finished, this is the first again.

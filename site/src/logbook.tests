@@ -65,3 +65,11 @@ test "what was meant for an earlier shift doesn't touch the next try at that nig
   book.drop_shift(late.serial)
   expect book == before
 }
+
+test "a saved shift with the wrong calls is dropped, and the best takings aren't" {
+  var book = Logbook()
+  book.best[1] = 76
+  expect book.begin(1)
+  read = parse(json.encode(book).replace("102", "902")) else panic("the logbook was lost")
+  expect read.shift is none and read.best.get(1) == 76
+}
