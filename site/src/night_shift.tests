@@ -294,3 +294,10 @@ test "the help explains the shift, and lists only the keys that work" {
     and tab.has_text(css("dialog"), "Each guest you wake costs 5")
   expect tab.has_text(css(".shortcuts"), "Hint") == not is_in_shift
 }
+
+test "nothing that's pressed at random breaks a shift" {
+  set_time_limit(120s)
+  tab = open_shift(9999)
+  tab.set_frame_rate(10)
+  tab.run_random_steps(100)
+}
