@@ -82,6 +82,28 @@ And these were left open:
 | A night's best is kept. | The ball that ends a shift leaves a best of at least its takings. No best is lost or lowered, and a new one is a finished shift's takings. Beginning or dropping a shift changes none. | Saving it, and which night is offered. |
 | A shift and the ordinary floors leave each other alone. | Nothing. They're separate values, saved under separate keys. | All of it, and that a latch stays open on the plan all shift. |
 
+## A night's link
+
+A night's link is the game's address with `?night=42` on the end. Three rules always hold:
+
+- A night opened by its link has the same calls, and plays the same, as one begun from the picker.
+- The link in the address, and the one that Share copies, name the night that's on the screen.
+- Opening a link changes no star and no best takings.
+
+The owner gave these too:
+
+- A link goes straight into a fresh shift. Its number is read as the picker reads it. If that's refused, nothing starts, and the picker opens with its sentence about the range.
+- In a shift, the address is that night's link, and on the ordinary floors it has no night. Neither change is a step for Back.
+- Share, on the card that ends a shift, copies "I took 76 on night 1 of Push, Pull and Revolve.", a space and the whole link. The figure is this shift's takings. The card then says "Copied.", or shows the text if the browser refused.
+- On a touch screen of 320 by 568, no button covers the game's title, the card's four labels stand apart, and all its buttons show without scrolling.
+
+And these were left open:
+
+- A link never replaces a shift that's under way by itself, since a ball is never undone and Give up asks first. A link to that shift's night resumes it, which is also what a reload does. A link to another night asks whether to give the shift up, and on a no, the game is as it would have been with no link.
+- A finished shift gives way to a link, as it does to Next night, and its best is already saved. But a tab that was in that shift comes back to the card when it's reloaded or given the same link.
+- The picker shows what a refused link had for its night, and the address drops that at once.
+- A night's link has nothing else after the `?`, and no `#`. An address with no night is left as it is until a shift is entered.
+
 ## The code
 
 It's all in site/src. The rules have no vars or views: door, ball, ledger, night, visit, score and mixer, and for the night shift, roster, shift, rounds and logbook. In the code, a Night is one floor in play, and a Shift is the books of a whole night shift. The terms that the night's claims use are in night_terms, and watching.tests follows a shot step by step, apart from the code for collisions. The floors are in lower_floors and upper_floors, each with a route that sets its par and supplies its hints. The page's state is in session, duty (for the shift), gesture and progress, and its drawing is in views/.
