@@ -3,6 +3,7 @@ import widgets/shortcuts
 import widgets/tabs
 import ./commands
 import ./duty
+import ./link
 import ./session
 import ./views/controls { Controls }
 import ./views/desk { Desk }

@@ -30,6 +30,7 @@ live saved = storage.slot(
 live own_post = storage.slot("own-post", Post {}, area: :session)
 live last_post = storage.slot("last-post", Post {})
 var post = @own_post.found else @last_post.value
+var was_on_duty = @own_post.value.is_on_duty
 
 var replay: Replay? = none
 var last_ball: Delivery? = none
@@ -90,6 +91,16 @@ fn take_post(is_on_duty: Bool, wanted: Int) {
 pub fn begin(number: NightNumber) -> Bool {
   if not @saved.change(it => it.begin(number)) { return false }
   @aim = first_aim
+  resume()
+  true
+}
+
+// Goes into this night's shift, as its link does. Returns false if another night's is under way.
+pub fn open_night(number: NightNumber) -> Bool {
+  // A reload opens the link again, and has to come back even to a shift that's finished.
+  is_reload = @was_on_duty and @book.shift?.night == number
+  if not is_reload and not @book.is_under_way() and begin(number) { return true }
+  if @book.shift?.night != number { return false }
   resume()
   true
 }

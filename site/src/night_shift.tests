@@ -1,8 +1,8 @@
 import test_tabs { BoundingBox, BrowserTab, becomes_true, css, open_blank_tab, role, wait }
 import ./first_night { whole_night }
 import ./playing {
-  begin_night, bowl, calls, finish_shot, go_to, is_inside, is_rolling, latches, open_game,
-  open_shift, remark, rooms, score, start_shot, takings, title, totals,
+  begin_night, bowl, calls, card, finish_shot, go_to, is_inside, is_rolling, latches, open_game,
+  open_shift, remark, rooms, score, start_shot, takings, title, totals, waste_balls,
 }
 
 with test_tabs
@@ -123,14 +123,6 @@ test "a reload keeps the shift's floor, and doesn't resume a shift that was left
   expect title(tab) == "Floor 1 Push" and calls(tab) == ""
   tab.click("Resume shift")
   expect title(tab) == "Floor 6 Ajar"
-}
-
-fn card(tab: BrowserTab) -> Text {
-  tab.texts(css("dialog :is(h2, p, dt, dd)")).join(" ").lower_ascii()
-}
-
-fn waste_balls(tab: BrowserTab, balls: Int) {
-  for _ in 0..balls { bowl(tab, 0, 10) }
 }
 
 test "a whole night ends in a card, earns no star, and keeps its best through a worse one" {

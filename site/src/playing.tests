@@ -1,9 +1,13 @@
 // What the page's tests do again and again.
+import json
 import test_tabs { BoundingBox, BrowserTab, becomes_true, css, open_tab }
+import ./first_night { whole_night }
+import ./floors { shot }
+import ./logbook { Delivery, Logbook }
 
 // With the sound off, a test can run in the simulated browser, which is quicker.
-pub fn open_game() -> BrowserTab {
-  tab = open_tab("/")
+pub fn open_game(address: Str = "/") -> BrowserTab {
+  tab = open_tab(address)
   tab.store(:local, "muted", "true")
   tab
 }
@@ -51,6 +55,24 @@ pub fn open_shift(night: Int = 1) -> BrowserTab {
   tab
 }
 
+// Ends the tab's shift of night 1 with takings of 76, as if another tab had bowled the balls.
+pub fn finish_night_one(tab: BrowserTab) {
+  var book = Logbook()
+  expect book.begin(1)
+  for i, row in whole_night {
+    aim = shot(row.degrees, row.power)
+    book.enter(Delivery { id: "{i}", serial: book.serial, level: row.floor - 1, aim })
+  }
+
+  tab.store(:unsent, "shift", json.encode(book))
+}
+
+pub fn open_card() -> BrowserTab {
+  tab = open_shift()
+  finish_night_one(tab)
+  tab
+}
+
 // The desk's waiting calls, as in "301 at 9, 103 at 10".
 pub fn calls(tab: BrowserTab) -> Text {
   (callers, tips) = (tab.texts(css(".calls .caller")), tab.texts(css(".calls .offer b")))
@@ -66,6 +88,14 @@ pub fn start_shot(tab: BrowserTab, degrees: F64, power: Int) {
   tab.set_frame_rate(10)
   take_aim(tab, degrees, power)
   tab.click("Bowl")
+}
+
+pub fn waste_balls(tab: BrowserTab, balls: Int) {
+  for _ in 0..balls { bowl(tab, 0, 10) }
+}
+
+pub fn card(tab: BrowserTab) -> Text {
+  tab.texts(css("dialog :is(h2, p, dt, dd)")).join(" ").lower_ascii()
 }
 
 pub fn title(tab: BrowserTab) -> Text { tab.texts(css(".title > h2")).join("") }

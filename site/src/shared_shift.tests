@@ -109,7 +109,12 @@ test "a shift goes on when nothing can be saved" {
 test "a saved shift that's damaged doesn't stop the game" {
   tab = open_shift()
   tab.store(:unsent, "shift", each("not JSON", saved(tab).replace("102", "902")))
-  tab.reload()
-  begin_night(tab, 1)
+  if each("plain address", "link") == "link" {
+    tab.visit("/?night=1")
+  } else {
+    tab.visit("/")
+    begin_night(tab, 1)
+  }
+
   expect calls(tab) == "102 at 10, 301 at 10, 104 at 10"
 }

@@ -1,0 +1,122 @@
+import test_tabs { BrowserTab, css, open_tab, wait }
+import ./logbook
+import ./playing {
+  begin_night, bowl, calls, card, go_to, open_card, open_game, open_shift, start_shot, takings,
+  title, totals,
+}
+
+with test_tabs
+
+fn saved(tab: BrowserTab) -> Text? { tab.stored(:unsent, "shift") }
+
+fn best(tab: BrowserTab, night: Int) -> Int? { (try logbook.parse(try saved(tab))).best.get(night) }
+
+test "a link goes straight into its night" {
+  tab = open_game("/?night=42")
+  expect tab.texts(css("aside h3")) == ["Night 42"] and title(tab) == "Floor 1 Push"
+  expect calls(tab) == "101 at 10, 102 at 10, 104 at 10" and tab.count(css("dialog")) == 0
+  expect tab.texts(css(".lamp")) == ["1", "4", "7"] and tab.address() == "/?night=42"
+  bowl(tab, -39, 50)
+  expect takings(tab) == "10" and calls(tab) == "101 at 9, 104 at 9, 401 at 10"
+}
+
+test "a link keeps the stars, and the address has the night only while the shift is showing" {
+  tab = open_game()
+  bowl(tab, 1, 62)
+  bowl(tab, -39, 50)
+  records = tab.stored(:local, "records")
+  tab.visit("/?night=7")
+  expect title(tab) == "Floor 3 Latch" and calls(tab) == "304 at 10, 801 at 10, 804 at 10"
+  tab.click("Leave shift")
+  expect tab.address() == "/" and tab.texts(css(".stars b"))[0] == "★★★"
+  tab.click("Resume shift")
+  expect tab.address() == "/?night=7" and tab.stored(:local, "records") == records
+}
+
+test "a night from its link is the night from the picker, and plays the same by the keys" {
+  night = each(1, 2, 42, 9999)
+  (linked, picked) = (open_tab("/?night={night}"), open_tab("/", browser: "other"))
+  begin_night(picked, night)
+  expect saved(linked) == saved(picked) and linked.screen() == picked.screen()
+  for tab in [linked, picked] {
+    tab.store(:local, "muted", "true")
+    tab.set_frame_rate(10)
+    for key in ["left", "up", "h", "space"] { tab.press(key) }
+  }
+
+  wait(15s)
+  expect totals(linked)[3] == 1 and linked.screen() == picked.screen()
+}
+
+test "a link's number is read as the picker reads it, and the address is then the plain link" {
+  tab = open_game("/?" + each("night=042", "night=%2042+", "from=chat&night=42#top"))
+  expect tab.texts(css("aside h3")) == ["Night 42"] and tab.address() == "/?night=42"
+}
+
+test "an address with no night is left as it is" {
+  tab = open_game("/?from=chat#top")
+  expect tab.address() == "/?from=chat#top" and tab.is_visible("Night shift")
+  expect tab.count(css("dialog")) == 0 and saved(tab) is none
+}
+
+test "the address follows a shift from the picker, and adds no step to Back" {
+  tab = open_game("/?elsewhere")
+  tab.visit("/")
+  begin_night(tab, 2)
+  expect tab.address() == "/?night=2"
+  tab.click("Leave shift")
+  tab.click("Resume shift")
+  tab.click("Give up")
+  tab.click("Give up the shift")
+  expect tab.address() == "/"
+  tab.back()
+  expect tab.address() == "/?elsewhere"
+}
+
+test "a link to the night that's under way resumes it, and undoes no ball" {
+  first = open_shift()
+  bowl(first, -39, 50)
+  go_to(first, 3)
+  if each(true, false) { first.click("Leave shift") }
+  before = saved(first)
+  is_new_tab = each(true, false)
+  if not is_new_tab { first.visit("/?night=1") }
+  tab = if is_new_tab { open_game("/?night=1") } else { first }
+  expect title(tab) == "Floor 3 Latch" and totals(tab) == [1, 0, 0, 1]
+  expect saved(tab) == before and tab.count(css("dialog")) == 0
+}
+
+test "a finished shift gives way to a link, unless this tab is coming back to its card" {
+  first = open_card()
+  first.reload()
+  expect card(first).starts_with("night 1 is over") and first.address() == "/?night=1"
+  (night, is_new_tab) = each((1, true), (2, true), (2, false))
+  if not is_new_tab { first.visit("/?night={night}") }
+  tab = if is_new_tab { open_game("/?night={night}") } else { first }
+  expect card(tab) == "" and totals(tab) == [0, 0, 0, 0]
+  expect tab.texts(css("aside h3")) == ["Night {night}"] and first.address() == "/?night={night}"
+  expect best(tab, 1) == 76
+}
+
+test "each tab's address names the night on its own screen" {
+  first = open_game("/?night=42")
+  (second, third) = (open_game(), open_game())
+  third.click("Leave shift")
+  expect second.address() == "/?night=42" and third.address() == "/"
+  second.hide()
+  first.click("Give up")
+  first.click("Give up the shift")
+  begin_night(first, 7)
+  second.show()
+  expect first.address() == "/?night=7" and second.address() == "/" and third.address() == "/"
+  second.click("Resume shift")
+  expect second.address() == "/?night=7"
+}
+
+test "a link begins on the night's first floor, wherever a shift that was lost had got to" {
+  tab = open_shift()
+  go_to(tab, 6)
+  tab.store(:unsent, "shift", none, is_heard: false)
+  tab.reload()
+  expect title(tab) == "Floor 1 Push" and calls(tab) == "102 at 10, 301 at 10, 104 at 10"
+}
