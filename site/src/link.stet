@@ -1,5 +1,7 @@
 // A night's link, which is the game's address with the night's number on the end.
 import router
+import widgets/dialog
+import ./commands
 import ./duty
 import ./roster { NightNumber }
 
@@ -11,7 +13,29 @@ pub fn address_of(night: NightNumber) -> Href { "?night={night}" }
 
 task open_link {
   night = roster.parse_night(@wanted else return) else return
-  _ = duty.open_night(night)
+  open(night)
+}
+
+// Only the bowler can give up a shift that's under way. Another tab may replace that shift while
+// the question is up, and then it's asked again.
+action open(night: NightNumber) {
+  skip if running
+
+  while not duty.open_night(night) {
+    serial = duty.book.serial
+    under_way = duty.book.shift?.night else panic("only a shift can be in the way")
+    is_sure = await dialog.confirm(
+      "Give up night {under_way} for night {night}?",
+      detail: "Your shift on night {under_way} isn't over. If you give it up, its takings won't be recorded.",
+      accept: "Give up and begin night {night}",
+      decline: "Keep night {under_way}",
+      is_destructive: true,
+    )
+
+    commands.resume_play()
+    if not is_sure { return }
+    duty.drop_shift(serial)
+  }
 }
 
 task follow_screen {

@@ -1,8 +1,8 @@
 import test_tabs { BrowserTab, css, open_tab, wait }
 import ./logbook
 import ./playing {
-  begin_night, bowl, calls, card, go_to, open_card, open_game, open_shift, start_shot, takings,
-  title, totals,
+  begin_night, bowl, calls, card, finish_night_one, go_to, open_card, open_game, open_shift,
+  start_shot, takings, title, totals,
 }
 
 with test_tabs
@@ -84,6 +84,50 @@ test "a link to the night that's under way resumes it, and undoes no ball" {
   tab = if is_new_tab { open_game("/?night=1") } else { first }
   expect title(tab) == "Floor 3 Latch" and totals(tab) == [1, 0, 0, 1]
   expect saved(tab) == before and tab.count(css("dialog")) == 0
+}
+
+test "a link to another night asks first, and a no leaves the shift as it was" {
+  tab = open_shift()
+  bowl(tab, -39, 50)
+  was_left = each(true, false)
+  if was_left { tab.click("Leave shift") }
+  (before, address) = (saved(tab), tab.address())
+  tab.visit("/?night=42")
+  expect card(tab).starts_with("give up night 1 for night 42?") and tab.address() == address
+  expect tab.is_focused("Keep night 1")
+  if each(true, false) { tab.click("Keep night 1") } else { tab.press("escape") }
+  expect card(tab) == "" and saved(tab) == before and tab.address() == address
+  expect tab.is_visible("Resume shift") == was_left and tab.is_focused("Bowl")
+}
+
+test "a yes gives up the shift in every tab, records nothing, and begins the link's night" {
+  first = open_shift()
+  bowl(first, -39, 50)
+  tab = open_game("/?night=42")
+  tab.click("Give up and begin night 42")
+  expect calls(tab) == "101 at 10, 102 at 10, 104 at 10" and totals(tab) == [0, 0, 0, 0]
+  expect tab.address() == "/?night=42" and best(tab, 1) is none and tab.is_focused("Bowl")
+  expect first.address() == "/?night=42" and calls(first) == calls(tab)
+}
+
+test "a late yes doesn't give up a shift that it wasn't asked about" {
+  quick = open_shift()
+  slow = open_game("/?night=42")
+  quick.click("Give up")
+  quick.click("Give up the shift")
+  begin_night(quick, 2)
+  before = saved(quick)
+  slow.click("Give up and begin night 42")
+  expect card(slow).starts_with("give up night 2 for night 42?") and saved(quick) == before
+}
+
+test "a shift that's finished while the question is up keeps its best" {
+  _ = open_shift()
+  tab = open_game("/?night=42")
+  finish_night_one(tab)
+  tab.click("Back to the floors")
+  tab.click("Give up and begin night 42")
+  expect tab.texts(css("aside h3")) == ["Night 42"] and best(tab, 1) == 76
 }
 
 test "a finished shift gives way to a link, unless this tab is coming back to its card" {
