@@ -51,7 +51,7 @@ view Page() {
       if duty.shift is some(shift) { <ShiftDesk shift={shift}/> } else { <Desk/> }
     </tabs.Panel>
     if session.result is some(score) { <Result score={score}/> }
-    if duty.shift is some(shift) and shift.is_over() { <ShiftCard shift={shift}/> }
+    if duty.shift is some(shift) and shift.is_over() and link.refused is none { <ShiftCard shift={shift}/> }
     <dialog.ConfirmDialog/>
   </main>
 }

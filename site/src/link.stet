@@ -8,6 +8,15 @@ import ./roster { NightNumber }
 // The night that the page was opened with. From then on, the address only follows the screen.
 var wanted = router.query("night")
 
+// What the link had in place of a night, until the picker that shows it is closed.
+pub live refused: Text? = if @wanted is some(text) and roster.parse_night(text) is none {
+  text
+} else {
+  none
+}
+
+pub fn forget() { @wanted = none }
+
 // The game may be served from any folder, so only the query is chosen here.
 pub fn address_of(night: NightNumber) -> Href { "?night={night}" }
 
@@ -18,7 +27,7 @@ task open_link {
 
 // Only the bowler can give up a shift that's under way. Another tab may replace that shift while
 // the question is up, and then it's asked again.
-action open(night: NightNumber) {
+pub action open(night: NightNumber) {
   skip if running
 
   while not duty.open_night(night) {

@@ -1,4 +1,4 @@
-import test_tabs { BrowserTab, css, open_tab, wait }
+import test_tabs { BrowserTab, css, open_tab, role, wait }
 import ./logbook
 import ./playing {
   begin_night, bowl, calls, card, finish_night_one, go_to, open_card, open_game, open_shift,
@@ -51,6 +51,45 @@ test "a night from its link is the night from the picker, and plays the same by 
 test "a link's number is read as the picker reads it, and the address is then the plain link" {
   tab = open_game("/?" + each("night=042", "night=%2042+", "from=chat&night=42#top"))
   expect tab.texts(css("aside h3")) == ["Night 42"] and tab.address() == "/?night=42"
+}
+
+const out_of_range = "A night is a whole number from 1 to 9999."
+
+test "a link that the picker would refuse opens the picker, and starts nothing" {
+  night = each("0", "10000", "2.5", "soup", "", "-1", "99999999999999999999")
+  tab = open_game("/?night={night}")
+  expect tab.texts(role(:alert)) == [out_of_range] and tab.value("Night") == night
+  tab.click("Cancel")
+  expect title(tab) == "Floor 1 Push" and tab.count(css("dialog")) == 0
+  expect tab.address() == "/" and saved(tab) is none
+  tab.click("Night shift")
+  expect tab.texts(role(:alert)) == [] and tab.value("Night") == "1"
+}
+
+test "a link that's garbled or very long is refused too" {
+  tab = open_game("/?night" + each("", "=%ff%", "=%3Cb%3E4", "=" + "9".repeat(8000)))
+  expect tab.texts(role(:alert)) == [out_of_range] and saved(tab) is none
+}
+
+test "a refused link can be put right in the picker, which asks if a shift is under way" {
+  is_under_way = each(true, false)
+  tab = if is_under_way { open_shift() } else { open_game() }
+  tab.visit("/?night=soup")
+  tab.type("Night", "42")
+  tab.click("Begin shift")
+  if is_under_way { tab.click("Give up and begin night 42") }
+  expect calls(tab) == "101 at 10, 102 at 10, 104 at 10" and tab.address() == "/?night=42"
+  expect tab.count(css("dialog")) == 0
+}
+
+test "a refused link leaves a shift alone, and a card waits for the picker" {
+  is_over = each(true, false)
+  tab = if is_over { open_card() } else { open_shift() }
+  before = (saved(tab), card(tab))
+  tab.visit("/?night=0")
+  expect tab.count(css("dialog")) == 1 and tab.texts(role(:alert)) == [out_of_range]
+  tab.click("Cancel")
+  expect (saved(tab), card(tab)) == before and tab.address() == "/?night=1"
 }
 
 test "an address with no night is left as it is" {

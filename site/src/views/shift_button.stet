@@ -4,7 +4,10 @@ import widgets/dialog
 import ../commands
 import ../duty
 import ../gesture
+import ../link
 import ../roster { last_night }
+
+const out_of_range = "A night is a whole number from 1 to {last_night}."
 
 pub view ShiftButton() {
   var is_asking = false
@@ -22,6 +25,7 @@ pub view ShiftButton() {
 
   fn stop_asking() {
     @is_asking = false
+    link.forget()
     commands.resume_play()
   }
 
@@ -35,20 +39,27 @@ pub view ShiftButton() {
       "Resume shift"
     }
   </button>
-  if @is_asking { <NightPicker on.close={stop_asking()}/> }
+  if @is_asking or link.refused is not none { <NightPicker on.close={stop_asking()}/> }
 }
 
 view NightPicker(on.close) {
-  var typed = "{duty.book.lowest_unfinished()}"
-  var refusal: Text? = none
+  var typed = link.refused else "{duty.book.lowest_unfinished()}"
+  var refusal: Text? = if link.refused is not none { out_of_range } else { none }
 
   fn begin() {
     night = roster.parse_night(@typed) else {
-      @refusal = "A night is a whole number from 1 to {last_night}."
+      @refusal = out_of_range
       return
     }
 
     if duty.begin(night) { return on.close() }
+
+    // A link can open the picker during a shift, and the night that's typed then stands for it.
+    if link.refused is not none {
+      link.open(night)
+      return on.close()
+    }
+
     @refusal = "Another tab has begun a shift. Finish that one or give it up first."
   }
 
