@@ -2,6 +2,7 @@ import widgets/dialog
 import widgets/shortcuts
 import widgets/tabs
 import ./commands
+import ./copier { BrowserCopier, Copier }
 import ./duty
 import ./link
 import ./session
@@ -14,6 +15,8 @@ import ./views/shift_button { ShiftButton }
 import ./views/shift_card { ShiftCard }
 import ./views/shift_desk { ShiftDesk }
 import ./views/toolbar { Toolbar }
+
+with Copier = BrowserCopier {}
 
 view Page() {
   var listener = shortcuts.Listener()
@@ -51,7 +54,7 @@ view Page() {
       if duty.shift is some(shift) { <ShiftDesk shift={shift}/> } else { <Desk/> }
     </tabs.Panel>
     if session.result is some(score) { <Result score={score}/> }
-    if duty.shift is some(shift) and shift.is_over() and link.refused is none { <ShiftCard shift={shift}/> }
+    if duty.shift is some(shift) and shift.is_over() and link.refused is none { <ShiftCard key={duty.book.serial} shift={shift}/> }
     <dialog.ConfirmDialog/>
   </main>
 }

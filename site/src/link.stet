@@ -1,4 +1,5 @@
 // A night's link, which is the game's address with the night's number on the end.
+import browser
 import router
 import widgets/dialog
 import ./commands
@@ -18,7 +19,10 @@ pub live refused: Text? = if @wanted is some(text) and roster.parse_night(text) 
 pub fn forget() { @wanted = none }
 
 // The game may be served from any folder, so only the query is chosen here.
-pub fn address_of(night: NightNumber) -> Href { "?night={night}" }
+fn query_for(night: NightNumber) -> Href { "?night={night}" }
+fn path() -> Text { router.url.cut('?').0 }
+
+pub fn whole_link(night: NightNumber) -> Text { "{window.origin}{path()}{query_for(night)}" }
 
 task open_link {
   night = roster.parse_night(@wanted else return) else return
@@ -51,9 +55,9 @@ task follow_screen {
   restart on duty.shift?.night, router.url
 
   if duty.shift is some(shift) {
-    router.replace(address_of(shift.night))
+    router.replace(query_for(shift.night))
   } else if router.query("night") is not none {
     // An empty query would leave its question mark showing, so it's only for a path such as "//".
-    router.replace(Href.on_this_site(router.url.cut('?').0) else "?")
+    router.replace(Href.on_this_site(path()) else "?")
   }
 }

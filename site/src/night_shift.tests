@@ -170,7 +170,7 @@ test "a reload during the last shot comes back to the card, and night 9999 has n
   expect calls(tab) == "104 at 10, 105 at 10, 101 at 10"
   while card(tab) == "" { waste_balls(tab, 1) }
   expect card(tab).starts_with("night 9999 is over")
-  expect tab.texts(css("dialog button")) == ["Same night again", "Back to the floors"]
+  expect tab.texts(css("dialog button")) == ["Same night again", "Share", "Back to the floors"]
 }
 
 test "Give up asks first, and then drops the shift and records nothing" {

@@ -4,3 +4,6 @@ h2 { margin: 0; font: 400 1.8rem var(--font-heading) }
 .sum b { display: block; font: 3.4rem/1.1 var(--font-heading); color: #ffd678 }
 .best { margin: 1rem 0 0; font: italic 1rem var(--font-heading); color: var(--faint) }
 footer { display: flex; flex-wrap: wrap; justify-content: center; gap: 0.6rem; margin-top: 1.2rem }
+
+[role="status"] p { margin: 0.6rem 0 0; font-size: 0.85rem; color: var(--faint) }
+[role="status"] .dare { margin-top: 0.2rem; padding: 0.3rem 0.5rem; border: 1px solid var(--rule); border-radius: var(--radius); background: var(--night); color: var(--ivory); overflow-wrap: anywhere; user-select: all }

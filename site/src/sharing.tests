@@ -1,0 +1,85 @@
+// Share, on the card that ends a shift.
+import json
+import test_tabs { css }
+import ./copier { Copier }
+import ./first_night { whole_night }
+import ./floors { shot }
+import ./logbook { Delivery }
+import ./playing { bowl, calls, card, go_to, finish_night_one, open_card, open_game, waste_balls }
+
+with test_tabs
+
+test "Share copies the takings and the whole link, and the address goes on to the next night" {
+  set_time_limit(120s)
+  tab = open_game("/?night=1")
+  for row in whole_night {
+    go_to(tab, row.floor)
+    bowl(tab, row.degrees, row.power)
+  }
+
+  expect not tab.is_visible("Copied.")
+  tab.click("Share")
+  expect tab.copied()
+    == "I took 76 on night 1 of Push, Pull and Revolve. https://page.test/?night=1"
+  expect card(tab).starts_with("night 1 is over") and tab.is_visible("Copied.")
+  tab.click("Next night")
+  expect tab.address() == "/?night=2" and calls(tab) == "105 at 10, 102 at 10, 701 at 10"
+}
+
+test "Share gives this shift's takings as the card writes them, and not the best" {
+  set_time_limit(120s)
+  tab = open_card()
+  tab.click("Back to the floors")
+  tab.visit("/?night=1")
+  bowl(tab, 0, 100)
+  waste_balls(tab, 39)
+  expect card(tab)
+    == "night 1 is over takings of −15 served 0 missed 10 woken 3 balls 40 your best on this night is 76."
+  tab.click("Share")
+  expect tab.copied()
+    == "I took −15 on night 1 of Push, Pull and Revolve. https://page.test/?night=1"
+}
+
+test "the link that's shared has the game's own path, and nothing that came with the night" {
+  tab = open_game("/index.html?from=chat&night=01#top")
+  finish_night_one(tab)
+  tab.click("Share")
+  expect (tab.copied() else "").ends_with(". https://page.test/index.html?night=1")
+}
+
+test "a card that takes another's place shares its own night, and hasn't been copied yet" {
+  tab = open_card()
+  tab.click("Share")
+  expect tab.is_visible("Copied.")
+  var book = logbook.parse(tab.stored(:unsent, "shift") else "") else panic("nothing is saved")
+  expect book.begin(9999)
+  while book.shift is some(shift) and not shift.is_over() {
+    book.enter(Delivery {
+      id: "{shift.balls.size}",
+      serial: book.serial,
+      level: 0,
+      aim: shot(0, 10),
+    })
+  }
+
+  tab.store(:unsent, "shift", json.encode(book))
+  expect not tab.is_visible("Copied.") and tab.address() == "/?night=9999"
+  tab.click("Share")
+  expect tab.copied()
+    == "I took 0 on night 9999 of Push, Pull and Revolve. https://page.test/?night=9999"
+}
+
+type RefusingCopier {}
+
+RefusingCopier is Copier {
+  fn write(self, _text: Str) -> Copier.write { :refused }
+}
+
+test "if the browser refuses to copy, the card shows the text" with Copier = RefusingCopier {} {
+  tab = open_card()
+  tab.click("Share")
+  expect tab.is_visible(
+    "I took 76 on night 1 of Push, Pull and Revolve. https://page.test/?night=1"
+  )
+  expect not tab.is_visible("Copied.") and tab.copied() is none
+}
