@@ -27,6 +27,12 @@ h2 small { display: block; font: 600 0.75rem var(--font-sans); letter-spacing: 0
   .briefing p { margin: 0; font-size: 0.85rem; line-height: 1.35 }
 }
 
+/* The title shrinks to leave room for the buttons, and wraps if a wide typeface still won't fit. */
+@media (max-width: 24rem) {
+  header { column-gap: 0.5rem }
+  h1 { font-size: min(1.05rem, 7vw - 0.55rem); line-height: 1.1; white-space: normal }
+}
+
 @media (orientation: portrait) and (max-width: 60rem) {
   .floor { grid-template: "briefing" "lane" "desk" / minmax(0, 1fr) }
   .lane { width: 100% }

@@ -373,6 +373,18 @@ test "the top floor's button is in sight on a small phone" {
   expect lamp.x + lamp.width <= 320.0
 }
 
+test "no button covers the game's title on an upright phone" {
+  tab = open_blank_tab()
+  if each(true, false) { tab.add_touch_screen() }
+  tab.visit(each("/", "/?night=1"))
+  for width in [320, 340, 360, 384, 385, 430] {
+    tab.resize(width, 568)
+    heading = tab.bounding_box(css("h1"))
+    expect not tab.overflows_horizontally(css("h1"))
+    expect not tab.bounding_boxes(css("button")).any(button => button.overlaps(heading))
+  }
+}
+
 test "the ball is in sight on a small phone" {
   tab = open_game()
   tab.resize(320, 568)

@@ -40,7 +40,7 @@ pub action open(night: NightNumber) {
     is_sure = await dialog.confirm(
       "Give up night {under_way} for night {night}?",
       detail: "Your shift on night {under_way} isn't over. If you give it up, its takings won't be recorded.",
-      accept: "Give up and begin night {night}",
+      accept: "Give up night {under_way}",
       decline: "Keep night {under_way}",
       is_destructive: true,
     )

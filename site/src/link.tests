@@ -77,7 +77,7 @@ test "a refused link can be put right in the picker, which asks if a shift is un
   tab.visit("/?night=soup")
   tab.type("Night", "42")
   tab.click("Begin shift")
-  if is_under_way { tab.click("Give up and begin night 42") }
+  if is_under_way { tab.click("Give up night 1") }
   expect calls(tab) == "101 at 10, 102 at 10, 104 at 10" and tab.address() == "/?night=42"
   expect tab.count(css("dialog")) == 0
 }
@@ -143,7 +143,7 @@ test "a yes gives up the shift in every tab, records nothing, and begins the lin
   first = open_shift()
   bowl(first, -39, 50)
   tab = open_game("/?night=42")
-  tab.click("Give up and begin night 42")
+  tab.click("Give up night 1")
   expect calls(tab) == "101 at 10, 102 at 10, 104 at 10" and totals(tab) == [0, 0, 0, 0]
   expect tab.address() == "/?night=42" and best(tab, 1) is none and tab.is_focused("Bowl")
   expect first.address() == "/?night=42" and calls(first) == calls(tab)
@@ -156,7 +156,7 @@ test "a late yes doesn't give up a shift that it wasn't asked about" {
   quick.click("Give up the shift")
   begin_night(quick, 2)
   before = saved(quick)
-  slow.click("Give up and begin night 42")
+  slow.click("Give up night 1")
   expect card(slow).starts_with("give up night 2 for night 42?") and saved(quick) == before
 }
 
@@ -165,7 +165,7 @@ test "a shift that's finished while the question is up keeps its best" {
   tab = open_game("/?night=42")
   finish_night_one(tab)
   tab.click("Back to the floors")
-  tab.click("Give up and begin night 42")
+  tab.click("Give up night 1")
   expect tab.texts(css("aside h3")) == ["Night 42"] and best(tab, 1) == 76
 }
 

@@ -1,11 +1,13 @@
 // Share, on the card that ends a shift.
 import json
-import test_tabs { css }
+import test_tabs { BoundingBox, css, open_blank_tab }
 import ./copier { Copier }
 import ./first_night { whole_night }
 import ./floors { shot }
 import ./logbook { Delivery }
-import ./playing { bowl, calls, card, go_to, finish_night_one, open_card, open_game, waste_balls }
+import ./playing {
+  bowl, calls, card, go_to, finish_night_one, is_inside, open_card, open_game, waste_balls,
+}
 
 with test_tabs
 
@@ -82,4 +84,24 @@ test "if the browser refuses to copy, the card shows the text" with Copier = Ref
     "I took 76 on night 1 of Push, Pull and Revolve. https://page.test/?night=1"
   )
   expect not tab.is_visible("Copied.") and tab.copied() is none
+}
+
+test "the card fits a small phone, even with the text to copy" with Copier = RefusingCopier {} {
+  tab = open_blank_tab()
+  tab.add_touch_screen()
+  tab.resize(320, 568)
+  tab.visit("/?night=1")
+  finish_night_one(tab)
+  is_refused = each(true, false)
+  if is_refused { tab.tap("Share") }
+  labels = tab.bounding_boxes(css("dialog dt"))
+  for i in 1..4 {
+    expect labels[i].x - (labels[i - 1].x + labels[i - 1].width) >= 16.0
+  }
+
+  frame = tab.bounding_box(css("dialog"))
+  boxes = tab.bounding_boxes(css("dialog :is(h2, button, .dare)"))
+  expect boxes.size == if is_refused { 6 } else { 5 }
+  expect boxes.all(box => is_inside(box, frame))
+  expect is_inside(frame, BoundingBox { x: 0.0, y: 0.0, width: 320.0, height: 568.0 })
 }
