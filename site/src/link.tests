@@ -203,3 +203,21 @@ test "a link begins on the night's first floor, wherever a shift that was lost h
   tab.reload()
   expect title(tab) == "Floor 1 Push" and calls(tab) == "102 at 10, 301 at 10, 104 at 10"
 }
+
+test "the help mentions the link" {
+  tab = open_game()
+  tab.click("How to play")
+  expect tab.has_text(css("dialog"), "?night=42") and tab.has_text(css("dialog"), "Share copies it")
+}
+
+test "whatever is pressed at random, the address names the night on the screen" {
+  set_time_limit(120s)
+  tab = open_shift()
+  tab.set_frame_rate(10)
+  tab.visit("/?night=" + each("1", "42", "soup"))
+  for _ in 0..30 {
+    tab.run_random_steps(1)
+    shown = tab.texts(css("aside h3 b")).map(night => "?night={night}").join("")
+    expect tab.address() == "/{shown}"
+  }
+}

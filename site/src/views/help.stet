@@ -38,6 +38,9 @@ pub view Help(on.close) {
     <p>
       "Each guest you wake costs {cost_of_waking}, once in a shift. The lift is free between shots, and a latch that has given stays open. There's no Hint, Take back or Start over, and a ball counts as soon as it's bowled. You can leave and resume later. Finish a night to save your best takings."
     </p>
+    <p>
+      "Every night has a link, which is the game's address with ?night=42 on the end for night 42. During a shift it's in the address bar, to copy or bookmark. When the shift ends, Share copies it with your takings, so that you can dare a friend to beat them."
+    </p>
     <footer><button class="primary" on.click={on.close()}>"Back to the corridor"</button></footer>
   </dialog.Dialog>
 }
