@@ -87,9 +87,15 @@ fn take_post(is_on_duty: Bool, wanted: Int) {
   @last_post.set(@post)
 }
 
-// Returns false if another tab has a shift under way.
-pub fn begin(number: NightNumber) -> Bool {
-  if not @saved.change(it => it.begin(number)) { return false }
+// Returns false if a shift is under way, other than the one whose serial is `giving_up`. That one
+// goes in the same save, so other tabs never see a moment with no shift.
+pub fn begin(number: NightNumber, giving_up: Int? = none) -> Bool {
+  has_begun = @saved.change(it => {
+    if giving_up is some(serial) { it.drop_shift(serial) }
+    it.begin(number)
+  })
+
+  if not has_begun { return false }
   @aim = first_aim
   resume()
   true

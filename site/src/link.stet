@@ -46,8 +46,7 @@ pub action open(night: NightNumber) {
     )
 
     commands.resume_play()
-    if not is_sure { return }
-    duty.drop_shift(serial)
+    if not is_sure or duty.begin(night, giving_up: serial) { return }
   }
 }
 
