@@ -100,7 +100,7 @@ The owner gave these too:
 And these were left open:
 
 - A link never replaces a shift that's under way by itself, since a ball is never undone and Give up asks first. A link to that shift's night resumes it, which is also what a reload does. A link to another night asks whether to give the shift up, and on a no, the game is as it would have been with no link.
-- A finished shift gives way to a link, as it does to Next night, and its best is already saved. But a tab that was in that shift comes back to the card when it's reloaded or given the same link.
+- A finished shift's own link comes back to its card, until that's closed. Another night's link begins at once, as Next night would, since the best is already saved.
 - The picker shows what a refused link had for its night, and the address drops that at once.
 - A night's link has nothing else after the `?`, and no `#`. An address with no night is left as it is until a shift is entered.
 

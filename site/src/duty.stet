@@ -30,7 +30,6 @@ live saved = storage.slot(
 live own_post = storage.slot("own-post", Post {}, area: :session)
 live last_post = storage.slot("last-post", Post {})
 var post = @own_post.found else @last_post.value
-var was_on_duty = @own_post.value.is_on_duty
 
 var replay: Replay? = none
 var last_ball: Delivery? = none
@@ -103,9 +102,8 @@ pub fn begin(number: NightNumber, giving_up: Int? = none) -> Bool {
 
 // Goes into this night's shift, as its link does. Returns false if another night's is under way.
 pub fn open_night(number: NightNumber) -> Bool {
-  // A reload opens the link again, and has to come back even to a shift that's finished.
-  is_reload = @was_on_duty and @book.shift?.night == number
-  if not is_reload and not @book.is_under_way() and begin(number) { return true }
+  // A reload opens the link again, so this night's shift goes on, even if only its card is left.
+  if @book.shift?.night != number and not @book.is_under_way() { _ = begin(number) }
   if @book.shift?.night != number { return false }
   resume()
   true

@@ -169,16 +169,21 @@ test "a shift that's finished while the question is up keeps its best" {
   expect tab.texts(css("aside h3")) == ["Night 42"] and best(tab, 1) == 76
 }
 
-test "a finished shift gives way to a link, unless this tab is coming back to its card" {
+test "a finished shift keeps its card through a reload, and through its own link in a new tab" {
   first = open_card()
   first.reload()
-  expect card(first).starts_with("night 1 is over") and first.address() == "/?night=1"
-  (night, is_new_tab) = each((1, true), (2, true), (2, false))
-  if not is_new_tab { first.visit("/?night={night}") }
-  tab = if is_new_tab { open_game("/?night={night}") } else { first }
-  expect card(tab) == "" and totals(tab) == [0, 0, 0, 0]
-  expect tab.texts(css("aside h3")) == ["Night {night}"] and first.address() == "/?night={night}"
-  expect best(tab, 1) == 76
+  for tab in [first, open_game("/?night=1")] {
+    expect card(tab).starts_with("night 1 is over takings of 76") and tab.address() == "/?night=1"
+  }
+}
+
+test "a finished shift gives way to another night's link, and keeps its best" {
+  first = open_card()
+  is_new_tab = each(true, false)
+  if not is_new_tab { first.visit("/?night=2") }
+  tab = if is_new_tab { open_game("/?night=2") } else { first }
+  expect card(tab) == "" and calls(tab) == "105 at 10, 102 at 10, 701 at 10"
+  expect first.address() == "/?night=2" and best(tab, 1) == 76
 }
 
 test "each tab's address names the night on its own screen" {
