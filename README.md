@@ -2,7 +2,7 @@
 
 A game in a web page, drawn in SVG. Room service at this hotel goes by bowling ball, through eight floors of swinging, latching, linked and revolving doors. It's written in Stet, whose pages are experimental, and it has been tried only in Chromium.
 
-Roll a ball onto the rug of every lit room. Press on the plan and drag to aim, and let go to bowl, or use the sliders, or the arrow keys and Space. A dotted line shows the shot to just past its first contact. A floor has three stars: for serving every room, for waking nobody, and for keeping to par. Night shift is a second way to play, for tips.
+Roll a ball onto the rug of every lit room. Press on the plan and drag to aim, and let go to bowl, or use the sliders, or the arrow keys and Space. A dotted line shows the shot to just past its first contact. A floor has three stars: for serving every room, for waking nobody, and for keeping to par. Night shift is a second way to play, for tips, and each of its nights has a link to share.
 
     stet run --watch    # serves it at http://127.0.0.1:8080, and needs Node 22.15 or later
     stet test           # runs the tests, some of them in Chromium
@@ -99,13 +99,15 @@ The owner gave these too:
 
 And these were left open:
 
-- A link never replaces a shift that's under way by itself, since a ball is never undone and Give up asks first. A link to that shift's night resumes it, which is also what a reload does. A link to another night asks whether to give the shift up, and on a no, the game is as it would have been with no link.
+- A link never replaces a shift that's under way by itself, since a ball is never undone and Give up asks first. A link to that shift's night resumes it, which is also what a reload does. A link to another night asks whether to give the shift up, and on a no, the game is as it would have been with no link. On a yes, other tabs that were in the shift follow into the new one.
 - A finished shift's own link comes back to its card, until that's closed. Another night's link begins at once, as Next night would, since the best is already saved.
-- The picker shows what a refused link had for its night, and the address drops that at once.
+- The picker shows what a refused link had for its night, and the address drops that at once. It opens over any shift, and a night that's typed there is then treated as the link's.
 - A night's link has nothing else after the `?`, and no `#`. An address with no night is left as it is until a shift is entered.
+
+A link begins its shift by the same function as the picker, of which it's proved that it changes no best and replaces no shift that's under way. All else here is only tested: reading the link, that it calls that function, the question, the stars, the address, Back and Share. The tests fake the browser's refusal to copy.
 
 ## The code
 
-It's all in site/src. The rules have no vars or views: door, ball, ledger, night, visit, score and mixer, and for the night shift, roster, shift, rounds and logbook. In the code, a Night is one floor in play, and a Shift is the books of a whole night shift. The terms that the night's claims use are in night_terms, and watching.tests follows a shot step by step, apart from the code for collisions. The floors are in lower_floors and upper_floors, each with a route that sets its par and supplies its hints. The page's state is in session, duty (for the shift), gesture and progress, and its drawing is in views/.
+It's all in site/src. The rules have no vars or views: door, ball, ledger, night, visit, score and mixer, and for the night shift, roster, shift, rounds and logbook. In the code, a Night is one floor in play, and a Shift is the books of a whole night shift. The terms that the night's claims use are in night_terms, and watching.tests follows a shot step by step, apart from the code for collisions. The floors are in lower_floors and upper_floors, each with a route that sets its par and supplies its hints. The page's state is in session, duty (for the shift), link (for the address), gesture and progress, and its drawing is in views/.
 
-The page uses Stet's look, icons, dialog, tabs, tooltips, shortcuts and undo. It leaves three parts that might have fitted. The ledger and the waiting calls are short lists with nothing to sort or filter, so neither is a data_table. The plan isn't zoomable, because a drag on it aims. And the porter's remark isn't a toast, because it has to stay while the next shot is aimed.
+The page uses Stet's look, icons, dialog, tabs, tooltips, shortcuts and undo. It leaves three parts that might have fitted. The ledger and the waiting calls are short lists with nothing to sort or filter, so neither is a data_table. The plan isn't zoomable, because a drag on it aims. And the porter's remark isn't a toast, because it has to stay while the next shot is aimed. Nor is "Copied.", which belongs on the card.
