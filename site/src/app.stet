@@ -54,7 +54,9 @@ view Page() {
       if duty.shift is some(shift) { <ShiftDesk shift={shift}/> } else { <Desk/> }
     </tabs.Panel>
     if session.result is some(score) { <Result score={score}/> }
-    if duty.shift is some(shift) and shift.is_over() and link.refused is none { <ShiftCard key={duty.book.serial} shift={shift}/> }
+    if duty.shift is some(shift) and shift.is_over() and link.refused is none {
+      <ShiftCard key={duty.book.serial} shift={shift}/>
+    }
     <dialog.ConfirmDialog/>
   </main>
 }
