@@ -11,20 +11,24 @@ Roll a ball onto the rug of every lit room. Press on the plan and drag to aim, a
 
 ## The rules, and what's proved
 
+The proofs, here and for the night shift, are about the rules alone. They don't cover the page, what the browser saves and loads, or code that panics or never ends.
+
+This table holds for any floor plan. In a night shift it holds within each shot. Carrying the latches and guests over from one shot to the next is only tested there.
+
 | Rule | Proved | Only tested |
 |-|-|-|
 | A door never swings beyond its stop. | Every door's angle is always between its stops. A revolving door has none. | That a door is drawn at the angle that it really has, and that no door's arc crosses a wall. |
-| A door never opens from the wrong side by a direct push. | A shut door stays shut until the ball knocks it, or knocks a door that holds its cord, and a knock on the pull side of a one-way door counts for neither. Only a door whose latch has given opens by itself. A blow on the pull side never speeds the opening of a one-way door that's ajar. A one-way door that's closing doesn't pull its cord. | Working out which side the ball is on, and that a push from the right side, or a cord, does open the door. |
+| A door never opens from the wrong side by a direct push. | Unless its latch has given, a shut door stays shut until the ball knocks it, or knocks a door that holds its cord. A knock on the wrong side of a one-way door doesn't open it, doesn't pull its cord, and doesn't speed its opening if it's ajar. A one-way door that's closing doesn't pull its cord. | Working out which side the ball is on, and that a push from the right side, or a cord, does open the door. |
 | Impact strength decides whether a latch gives. | In every step of a shot, a latch gives exactly when its door is knocked from the push side with an impact of its strength or more. Until then the door stays shut, even to a cord. Impact is rounded down. | That a ball which reaches a door knocks it, and working out how fast the two meet. |
 | Latched doors keep their state between shots. | Whenever a ball is put out, every door is still: wide open if its latch has given, and otherwise shut. Nothing moves between shots, bowling and hints leave the doors as they were, and no step of a shot catches a latch again. | That the doors do come to rest, and coming back to a floor. |
-| Take back only returns a floor to a state that it was in. | Take back brings back the last state that was put by. Bowling puts by the state before the ball. Start over puts by the state that it clears, unless a ball is rolling, and with no ball bowled it changes nothing. Hints and the steps of a shot put nothing by. | Going back through several steps, that Start over leaves a fresh floor, and that no card comes back. |
+| Take back only returns a floor to a state that it was in. | After a ball, Take back brings back the floor as it was before that ball. After Start over, it brings back the floor that was cleared, less any ball that was still rolling. A hint doesn't change what comes back. With no ball bowled, Start over changes nothing. | Going back through several steps, that Start over leaves a fresh floor, and that no card comes back. |
 | Each sleeper is counted as woken at most once. | A guest who's been woken or served keeps that entry through every later step. Each sleeper is either still asleep or counted once. | That the page shows this count. |
 | A bang wakes the sleepers who hear it. | A door bangs exactly when it hits a stop or its frame with its tip at a set speed or more, even once the ball is out of play. A sleeper is woken exactly when a bang is within earshot or their room takes in the ball. | How fast a door swings, where its bang is, how far that carries, and who is within that reach. |
 | A room is served by a ball on its rug. | A waiting guest is served exactly when their room takes in the ball. A room takes in only a ball that touches its rug, and a ball that touches a rug rolls no further. The orders are complete exactly when all have been served. | Working out whether the ball touches a rug, and that it's the rug that's drawn. |
-| The porter vouches only for his own shot. | A hint is kept only while it passes the check by which it was chosen, on the floor as it now stands. | That the check picks a shot which helps and wakes nobody, and that he speaks of it only while the aim is the hint's. |
+| The porter vouches only for his own shot. | A hint is never out of date: the porter would still approve of it on the floor as it now stands. | That he has a hint to give, that he approves only of a shot which helps and wakes nobody, and that he speaks of it only while the aim is the hint's. |
 | Playing again never loses a star. | Entering a score leaves that floor with the greater number of stars, and the others unchanged. | That a finished floor's score is entered, saving it in the browser from one tab or two, and that no two floors share a title. |
 
-The proofs are about the rules' files, and stop short of the page. They cover any floor plan, but say nothing of a call that panics or never ends. That a cord leads to a door that exists is tested for the eight floors, and checked whenever it's pulled.
+That a cord leads to a door that exists is tested for the eight floors, and checked whenever it's pulled.
 
 These are tested, and not proved: every shot ends; a ball passes through no wall, palm or door, whether that's shut, open, swinging or revolving; every outline on the plan is wall or doorway; no two doors can meet; a door whose cord is tugged is seen to open; no room with a pull door can be reached with the cords cut; each floor can be done in par without waking anyone, and hints finish it whatever was bowled before; the mixer keeps the sound within full volume; and all that the page shows and does. No test hears the synthesizer itself.
 
@@ -76,11 +80,11 @@ And these were left open:
 | Rule | Proved | Only tested |
 |-|-|-|
 | Every call ends exactly once. | With each ball that's entered, a waiting call is served at its tip if the ball reached its room, and otherwise loses 1 or is missed. A call that has ended stays so. The shift is over exactly when all are served or missed, and until then somebody is waiting. | Working out which room a ball reached, and that a ball can reach every room that rings. |
-| Calls ring until three are waiting. | At most three wait, no two in one room, and each starts at 10. A call that hasn't rung is held up by three others, or by its own room. | That they ring in order, and each night's list, for all 9999. |
+| Calls ring until three are waiting. | At most three wait, no two in one room, and each starts at 10. A call that hasn't rung is held up by three others, or by its own room. | That they ring in order, that a new shift starts fresh with its night's calls, and each night's list, for all 9999. |
 | The takings are the tips less 5 for each different guest woken. | That sum, and that the guests who are charged for are exactly those whom an entered ball woke. Nobody who's waiting is also listed as awake. | Working out whom a ball woke, and who sleeps or stays awake afterward. |
-| A ball is never undone or counted twice. | Entering a ball adds it after the earlier ones or changes nothing, and no ball is listed twice. A new shift doesn't replace one that's under way. | That a ball is entered and saved as it's bowled, and reloads, leaving, and tabs that bowl at once. |
-| A night's best is kept. | The ball that ends a shift leaves a best of at least its takings. No best is lost or lowered, and a new one is a finished shift's takings. Beginning or dropping a shift changes none. | Saving it, and which night is offered. |
-| A shift and the ordinary floors leave each other alone. | Nothing. They're separate values, saved under separate keys. | All of it, and that a latch stays open on the plan all shift. |
+| A ball is never undone or counted twice. | Entering a ball adds it after the earlier ones or changes nothing, and no shift lists a ball twice. A shift that's under way has to be given up before another can begin. | That a ball is entered and saved as it's bowled, and only in its own shift. That a shift is given up only when the bowler agrees. Reloads, leaving, and tabs that bowl at once. |
+| A night's best is kept. | The ball that ends a shift leaves a best of at least its takings. No best is lost or lowered, and a new one is a finished shift's takings. Beginning a shift, giving it up or closing its card changes none. | Saving and loading it, and which night is offered. |
+| A shift and the ordinary floors leave each other alone. | Nothing. They're separate values, saved under separate keys. | All of it. |
 
 ## A night's link
 
@@ -104,7 +108,7 @@ And these were left open:
 - The picker shows what a refused link had for its night, and the address drops that at once. It opens over any shift, and a night that's typed there is then treated as the link's.
 - A night's link has nothing else after the `?`, and no `#`. An address with no night is left as it is until a shift is entered.
 
-A link begins its shift by the same function as the picker, of which it's proved that it changes no best and replaces no shift that's under way. All else here is only tested: reading the link, that it calls that function, the question, the stars, the address, Back and Share. The tests fake the browser's refusal to copy.
+Nothing is proved of links themselves. They rely on the shift's proved rule that beginning a shift, or giving one up, changes no best. The rest is only tested: reading the link, that it gives the same night as the picker, that it asks before replacing a shift, the stars, the address, Back and Share. The tests fake the browser's refusal to copy.
 
 ## The code
 
