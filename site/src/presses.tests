@@ -1,0 +1,80 @@
+// One press does one thing, as dialogs come and go under it.
+import test_tabs { BrowserTab, css, open_blank_tab, wait }
+import ./geometry { Vector, point }
+import ./playing { bowl, calls, finish_shot, open_card, open_game, score, takings, title, totals }
+
+with test_tabs
+
+type Hand = mouse | finger
+
+fn middle_of(tab: BrowserTab, target: Str) -> Vector {
+  box = tab.bounding_box(target)
+  point(box.x + box.width / 2.0, box.y + box.height / 2.0)
+}
+
+// Presses whatever is at this place in the window.
+fn hold(tab: BrowserTab, hand: Hand, place: Vector) {
+  top = css(if tab.count(css("dialog")) == 0 { "html" } else { "dialog" })
+  box = tab.bounding_box(top)
+  (x, y) = (place.x - box.x, place.y - box.y)
+  if hand == :finger { return tab.finger_down(top, x, y) }
+  tab.point_at(top, x, y)
+  tab.pointer_down()
+}
+
+fn let_go(tab: BrowserTab, hand: Hand) {
+  if hand == :finger { tab.finger_up() } else { tab.pointer_up() }
+}
+
+fn press_at(tab: BrowserTab, hand: Hand, place: Vector) {
+  hold(tab, hand, place)
+  let_go(tab, hand)
+}
+
+// Returns where the presses were.
+fn press_twice(tab: BrowserTab, hand: Hand, target: Str, gap: Duration) -> Vector {
+  place = middle_of(tab, target)
+  press_at(tab, hand, place)
+  wait(gap)
+  press_at(tab, hand, place)
+  place
+}
+
+fn open_phone(address: Str) -> BrowserTab {
+  tab = open_blank_tab()
+  tab.add_touch_screen()
+  tab.resize(320, 568)
+  tab.store(:local, "muted", "true")
+  tab.visit(address)
+  tab
+}
+
+test "a double click on Same night again bowls nothing, and a click a second later bowls" {
+  tab = open_card()
+  tab.set_frame_rate(10)
+  place = press_twice(tab, :mouse, "Same night again", 120ms)
+  wait(1s)
+  expect tab.count(css(".guide")) == 1 and totals(tab) == [0, 0, 0, 0] and takings(tab) == "0"
+  expect calls(tab) == "102 at 10, 301 at 10, 104 at 10"
+  press_at(tab, :mouse, place)
+  finish_shot(tab)
+  expect totals(tab)[3] == 1
+}
+
+test "a double click on Next floor bowls nothing" {
+  tab = open_game()
+  bowl(tab, 1, 62)
+  bowl(tab, -39, 50)
+  _ = press_twice(tab, :mouse, "Next floor", 120ms)
+  wait(5s)
+  expect title(tab) == "Floor 2 Swing" and score(tab) == ["0 of 2", "0 par 2", "0"]
+}
+
+test "a double tap on Keep night 1 leaves that shift as it was" {
+  tab = open_phone("/?night=1")
+  bowl(tab, 0, 10)
+  tab.visit("/?night=42")
+  _ = press_twice(tab, :finger, "Keep night 1", 300ms)
+  wait(10s)
+  expect totals(tab) == [0, 0, 0, 1] and calls(tab) == "102 at 9, 301 at 9, 104 at 9"
+}
