@@ -1,7 +1,10 @@
 // One press does one thing, as dialogs come and go under it.
 import test_tabs { BrowserTab, css, open_blank_tab, wait }
 import ./geometry { Vector, point }
-import ./playing { bowl, calls, finish_shot, open_card, open_game, score, takings, title, totals }
+import ./playing {
+  bowl, calls, finish_night_one, finish_shot, go_to, is_rolling, open_card, open_game, score,
+  takings, title, totals,
+}
 
 with test_tabs
 
@@ -77,4 +80,101 @@ test "a double tap on Keep night 1 leaves that shift as it was" {
   _ = press_twice(tab, :finger, "Keep night 1", 300ms)
   wait(10s)
   expect totals(tab) == [0, 0, 0, 1] and calls(tab) == "102 at 9, 301 at 9, 104 at 9"
+}
+
+// Every dialog in the game. Closing one of the last three may bring up another.
+type Scene =
+  | help
+  | picker
+  | floor_card
+  | shift_card
+  | giving_up
+  | link_question
+  | picker_over_shift
+  | picker_over_card
+  | overtaken_question
+
+fn open_scene(scene: Scene, hand: Hand) -> BrowserTab {
+  tab = if hand == :finger { open_phone("/") } else { open_game() }
+  tab.set_frame_rate(10)
+  if scene is not :help | :picker | :floor_card { tab.visit("/?night=1") }
+  if scene is :shift_card | :picker_over_card { finish_night_one(tab) }
+  match scene {
+    :help => tab.click("How to play")
+    :picker => tab.click("Night shift")
+    :floor_card => {
+      go_to(tab, 4)
+      bowl(tab, -2, 80)
+    }
+    :shift_card => {}
+    :giving_up => tab.click("Give up")
+    :link_question => tab.visit("/?night=42")
+    :picker_over_shift | :picker_over_card => {
+      tab.visit("/?night=soup")
+      tab.type("Night", "42")
+    }
+    :overtaken_question => {
+      tab.visit("/?night=42")
+      other = open_game("/?night=2")
+      other.click("Give up night 1")
+      other.close()
+    }
+  }
+
+  wait(1s)
+  tab
+}
+
+test "whichever button closes whichever dialog, a second press on that place changes nothing" {
+  set_time_limit(120s)
+  hand = each(Hand.all)
+  tab = open_scene(each(Scene.all), hand)
+  button = each(tab.texts(css("dialog button")).filter(label => label != "Share"))
+  with_dialog = tab.screen()
+  tab.focus(button)
+  place = middle_of(tab, button)
+  press_at(tab, hand, place)
+  wait(450ms)
+  after_one = tab.screen()
+  press_at(tab, hand, place + point(12, -12))
+  wait(200ms)
+  expect after_one != with_dialog and tab.screen() == after_one
+}
+
+test "a double press outside a dialog closes it, and doesn't work the control that's behind" {
+  set_time_limit(120s)
+  hand = each(Hand.all)
+  tab = open_game("/?night=1")
+  before = tab.screen()
+  place = middle_of(tab, each("Bowl", "Power", "Give up", "Sound", css(".lamp", text: "3")))
+  tab.visit("/?night=soup")
+  for _ in 0..3 {
+    press_at(tab, hand, place)
+    wait(200ms)
+    expect tab.screen() == before and tab.is_focused("Bowl")
+  }
+
+  // Half a second has gone by since the first.
+  press_at(tab, hand, place)
+  expect tab.screen() != before
+}
+
+test "right after a click has closed a dialog, a key or a press elsewhere still bowls" {
+  tab = open_card()
+  place = middle_of(tab, "Same night again")
+  press_at(tab, :mouse, place)
+  match each("space", "enter", "elsewhere") {
+    "elsewhere" => press_at(tab, :mouse, place + point(0, -50))
+    key => tab.press(key)
+  }
+
+  expect is_rolling(tab)
+}
+
+test "both halves of a double click count if the first closes no dialog" {
+  tab = open_game()
+  bowl(tab, 0, 10)
+  bowl(tab, 0, 10)
+  _ = press_twice(tab, :mouse, "Take back", 120ms)
+  expect score(tab)[1] == "0 par 2"
 }
