@@ -110,8 +110,14 @@ And these were left open:
 
 Nothing is proved of links themselves. They rely on the shift's proved rule that beginning a shift, or giving one up, changes no best. The rest is only tested: reading the link, that it gives the same night as the picker, that it asks before replacing a shift, the stars, the address, Back and Share. The tests fake the browser's refusal to copy.
 
+## One press does one thing
+
+A press never also bowls a ball, or closes a card that came after it. Nothing is proved of this, and all of it is tested.
+
+- When a click or a tap closes a dialog, another that begins within half a second and 40 pixels of it does nothing, whatever is there. Keys, presses elsewhere and later presses all work.
+
 ## The code
 
-It's all in site/src. The rules have no vars or views: door, ball, ledger, night, visit, score and mixer, and for the night shift, roster, shift, rounds and logbook. In the code, a Night is one floor in play, and a Shift is the books of a whole night shift. The terms that the night's claims use are in night_terms, and watching.tests follows a shot step by step, apart from the code for collisions. The floors are in lower_floors and upper_floors, each with a route that sets its par and supplies its hints. The page's state is in session, duty (for the shift), link (for the address), gesture and progress, and its drawing is in views/.
+It's all in site/src. The rules have no vars or views: door, ball, ledger, night, visit, score and mixer, and for the night shift, roster, shift, rounds and logbook. In the code, a Night is one floor in play, and a Shift is the books of a whole night shift. The terms that the night's claims use are in night_terms, and watching.tests follows a shot step by step, apart from the code for collisions. The floors are in lower_floors and upper_floors, each with a route that sets its par and supplies its hints. The page's state is in session, duty (for the shift), link (for the address), gesture, presses and progress, and its drawing is in views/.
 
 The page uses Stet's look, icons, dialog, tabs, tooltips, shortcuts and undo. It leaves three parts that might have fitted. The ledger and the waiting calls are short lists with nothing to sort or filter, so neither is a data_table. The plan isn't zoomable, because a drag on it aims. And the porter's remark isn't a toast, because it has to stay while the next shot is aimed. Nor is "Copied.", which belongs on the card.

@@ -5,6 +5,7 @@ import ./commands
 import ./copier { BrowserCopier, Copier }
 import ./duty
 import ./link
+import ./presses
 import ./session
 import ./views/controls { Controls }
 import ./views/desk { Desk }

@@ -1,8 +1,8 @@
 import test_tabs { BoundingBox, BrowserTab, becomes_true, css, open_blank_tab, role, wait }
 import ./first_night { whole_night }
 import ./playing {
-  begin_night, bowl, calls, card, finish_shot, go_to, is_inside, is_rolling, latches, open_game,
-  open_shift, remark, rooms, score, start_shot, takings, title, totals, waste_balls,
+  begin_night, bowl, calls, card, close_by, finish_shot, go_to, is_inside, is_rolling, latches,
+  open_game, open_shift, remark, rooms, score, start_shot, takings, title, totals, waste_balls,
 }
 
 with test_tabs
@@ -136,7 +136,7 @@ test "a whole night ends in a card, earns no star, and keeps its best through a 
 
   expect card(tab)
     == "night 1 is over takings of 76 served 10 missed 0 woken 0 balls 13 your best on this night is 76."
-  tab.click("Same night again")
+  close_by(tab, "Same night again")
   expect title(tab) == "Floor 1 Push" and tab.is_focused("Bowl")
   waste_balls(tab, 20)
   expect calls(tab) == "305 at 10, 602 at 10, 104 at 10"
@@ -149,7 +149,7 @@ test "a whole night ends in a card, earns no star, and keeps its best through a 
   expect card(tab)
     == "night 1 is over takings of 0 served 0 missed 10 woken 0 balls 40 your best on this night is 76."
 
-  tab.click("Back to the floors")
+  close_by(tab, "Back to the floors")
   go_to(tab, 3)
   expect latches(tab) == ["60", "45"] and tab.texts(css(".stars b")) == List.filled(8, "")
   tab.reload()
@@ -166,7 +166,7 @@ test "a reload during the last shot comes back to the card, and night 9999 has n
   }
 
   expect card(tab).ends_with("your best on this night is 0.")
-  tab.click("Next night")
+  close_by(tab, "Next night")
   expect calls(tab) == "104 at 10, 105 at 10, 101 at 10"
   while card(tab) == "" { waste_balls(tab, 1) }
   expect card(tab).starts_with("night 9999 is over")

@@ -1,6 +1,6 @@
 // What the page's tests do again and again.
 import json
-import test_tabs { BoundingBox, BrowserTab, becomes_true, css, open_tab }
+import test_tabs { BoundingBox, BrowserTab, becomes_true, css, open_tab, wait }
 import ./first_night { whole_night }
 import ./floors { shot }
 import ./logbook { Delivery, Logbook }
@@ -43,10 +43,16 @@ pub fn remark(tab: BrowserTab) -> Text { tab.texts(css(".remark")).join("") }
 
 pub fn latches(tab: BrowserTab) -> List<Text> { tab.texts(css(".latch text")) }
 
+// Clicks a dialog's button, and waits until the next click can't be half of a double click.
+pub fn close_by(tab: BrowserTab, button: Str) {
+  tab.click(button)
+  wait(500ms)
+}
+
 pub fn begin_night(tab: BrowserTab, night: Int) {
   tab.click("Night shift")
   tab.type("Night", "{night}")
-  tab.click("Begin shift")
+  close_by(tab, "Begin shift")
 }
 
 pub fn open_shift(night: Int = 1) -> BrowserTab {
