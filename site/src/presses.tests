@@ -1,9 +1,10 @@
 // One press does one thing, as dialogs come and go under it.
 import test_tabs { BrowserTab, css, open_blank_tab, wait }
+import ./first_night { whole_night }
 import ./geometry { Vector, point }
 import ./playing {
-  bowl, calls, finish_night_one, finish_shot, go_to, is_rolling, open_card, open_game, score,
-  takings, title, totals,
+  bowl, calls, card, finish_night_one, finish_shot, go_to, is_rolling, open_card, open_game, score,
+  take_aim, takings, title, totals,
 }
 
 with test_tabs
@@ -177,4 +178,45 @@ test "both halves of a double click count if the first closes no dialog" {
   bowl(tab, 0, 10)
   _ = press_twice(tab, :mouse, "Take back", 120ms)
   expect score(tab)[1] == "0 par 2"
+}
+
+// Keeps a key that's down repeating for a second, and then lets it go.
+fn repeat_and_let_go(tab: BrowserTab, key: Str) {
+  for _ in 0..4 {
+    wait(250ms)
+    tab.key_repeat(key)
+  }
+
+  tab.key_up(key)
+}
+
+fn bowl_by_held_space(tab: BrowserTab, degrees: F64, power: Int) {
+  take_aim(tab, degrees, power)
+  tab.key_down("space")
+  finish_shot(tab)
+  repeat_and_let_go(tab, "space")
+}
+
+test "Space that's held through a shift's last ball leaves the card, and a fresh press goes on" {
+  set_time_limit(120s)
+  tab = open_game("/?night=1")
+  for row in whole_night[..12] {
+    go_to(tab, row.floor)
+    bowl(tab, row.degrees, row.power)
+  }
+
+  bowl_by_held_space(tab, 50, 50)
+  expect card(tab).starts_with("night 1 is over takings of 76 served 10 missed 0 woken 0 balls 13")
+  tab.press("space")
+  expect tab.texts(css("aside h3")) == ["Night 2"] and not is_rolling(tab)
+  expect totals(tab) == [0, 0, 0, 0] and calls(tab) == "105 at 10, 102 at 10, 701 at 10"
+}
+
+test "Space that's held through a floor's last ball leaves its card too" {
+  tab = open_game()
+  bowl(tab, 1, 62)
+  bowl_by_held_space(tab, -39, 50)
+  expect card(tab).starts_with("floor 1 · push impeccable service")
+  tab.press("space")
+  expect title(tab) == "Floor 2 Swing" and card(tab) == "" and not is_rolling(tab)
 }
