@@ -61,17 +61,19 @@ pub fn open_shift(night: Int = 1) -> BrowserTab {
   tab
 }
 
-// Ends the tab's shift of night 1 with takings of 76, as if another tab had bowled the balls.
-pub fn finish_night_one(tab: BrowserTab) {
+// Plays the first balls of the night 1 that takes 76, as if another tab had bowled them.
+pub fn play_night_one(tab: BrowserTab, balls: Int) {
   var book = Logbook()
   expect book.begin(1)
-  for i, row in whole_night {
+  for i, row in whole_night[..balls] {
     aim = shot(row.degrees, row.power)
     book.enter(Delivery { id: "{i}", serial: book.serial, level: row.floor - 1, aim })
   }
 
   tab.store(:unsent, "shift", json.encode(book))
 }
+
+pub fn finish_night_one(tab: BrowserTab) { play_night_one(tab, whole_night.size) }
 
 pub fn open_card() -> BrowserTab {
   tab = open_shift()

@@ -1,10 +1,10 @@
 // One press does one thing, as dialogs come and go under it.
-import test_tabs { BrowserTab, css, open_blank_tab, wait }
+import test_tabs { BrowserTab, becomes_true, css, open_blank_tab, wait }
 import ./first_night { whole_night }
 import ./geometry { Vector, point }
 import ./playing {
-  bowl, calls, card, finish_night_one, finish_shot, go_to, is_rolling, open_card, open_game, score,
-  take_aim, takings, title, totals,
+  bowl, calls, card, finish_night_one, finish_shot, go_to, is_rolling, open_card, open_game,
+  play_night_one, score, start_shot, take_aim, takings, title, totals,
 }
 
 with test_tabs
@@ -219,4 +219,92 @@ test "Space that's held through a floor's last ball leaves its card too" {
   expect card(tab).starts_with("floor 1 · push impeccable service")
   tab.press("space")
   expect title(tab) == "Floor 2 Swing" and card(tab) == "" and not is_rolling(tab)
+}
+
+// Bowls the ball that ends a floor or a shift, and returns before its card has come.
+fn start_last_ball(is_shift: Bool) -> BrowserTab {
+  tab = open_game(if is_shift { "/?night=1" } else { "/" })
+  if is_shift { play_night_one(tab, 12) }
+  (floor, degrees, power) = if is_shift { (3, 50.0, 50) } else { (4, -2.0, 80) }
+  go_to(tab, floor)
+  start_shot(tab, degrees, power)
+  tab
+}
+
+test "no key that went down before a card opened does anything to it" {
+  set_time_limit(120s)
+  tab = start_last_ball(each(true, false))
+  key = each("space", "enter", "escape", "tab")
+  tab.key_down(key)
+  finish_shot(tab)
+  (before, focused) = (tab.screen(), tab.texts(css(":focus")))
+  tab.key_repeat(key)
+  expect tab.texts(css(":focus")) == focused
+  repeat_and_let_go(tab, key)
+  expect card(tab) != "" and tab.screen() == before
+  tab.press("escape")
+  expect card(tab) == ""
+}
+
+test "nor does a finger or a mouse button, where the card's button will be or outside the card" {
+  set_time_limit(120s)
+  (is_shift, hand) = (each(true, false), each(Hand.all))
+  rehearsal = start_last_ball(is_shift)
+  finish_shot(rehearsal)
+  place = each(middle_of(rehearsal, css("dialog .primary")), point(200, 400))
+  rehearsal.press("escape")
+  rehearsal.close()
+
+  tab = start_last_ball(is_shift)
+  tab.set_frame_rate(4)
+  expect becomes_true(15s, () => tab.count(css(".ball.spent")) == 1)
+  hold(tab, hand, place)
+  expect becomes_true(15s, () => card(tab) != "")
+  before = tab.screen()
+  let_go(tab, hand)
+  expect tab.screen() == before
+}
+
+test "a key that closes a dialog does no more, however long it's held" {
+  set_time_limit(120s)
+  tab = open_scene(each(Scene.all), :mouse)
+  with_dialog = tab.screen()
+  tab.focus(tab.texts(css("dialog button")).last() else panic("there's no dialog"))
+  key = each("enter", "escape")
+  tab.key_down(key)
+  after_press = tab.screen()
+  repeat_and_let_go(tab, key)
+  expect after_press != with_dialog and tab.screen() == after_press
+}
+
+test "a key that's held bowls one ball, or none if it went down on another button" {
+  tab = open_game("/?night=1")
+  tab.set_frame_rate(10)
+  (key, button) = (each("space", "enter"), each("Bowl", "Leave shift"))
+  tab.focus(button)
+  tab.key_down(key)
+  for _ in 0..10 {
+    wait(1s)
+    tab.key_repeat(key)
+  }
+
+  tab.key_up(key)
+  expect not is_rolling(tab)
+  if button == "Bowl" {
+    expect totals(tab)[3] == 1
+  } else {
+    expect score(tab) == ["0 of 2", "0 par 2", "0"]
+  }
+}
+
+test "a held arrow goes on aiming, and a held key goes on typing in the picker" {
+  tab = open_game()
+  tab.key_down("up")
+  repeat_and_let_go(tab, "up")
+  expect tab.value("Power") == "45"
+  tab.click("Night shift")
+  tab.type("Night", "123456")
+  tab.key_down("backspace")
+  repeat_and_let_go(tab, "backspace")
+  expect tab.value("Night") == "1"
 }
