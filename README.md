@@ -115,6 +115,8 @@ Nothing is proved of links themselves. They rely on the shift's proved rule that
 A press never also bowls a ball, or closes a card that came after it. Nothing is proved of this, and all of it is tested.
 
 - When a click or a tap closes a dialog, another that begins within half a second and 40 pixels of it does nothing, whatever is there. Keys, presses elsewhere and later presses all work.
+- A key, a finger or a mouse button that went down before a dialog opened or closed does nothing more, whether it repeats or is let go.
+- Space and Enter bowl only as they go down, so holding one never bowls another ball. A held arrow goes on aiming.
 
 ## The code
 

@@ -8,21 +8,28 @@ import ./geometry { Vector, point }
 const echo_time = 500ms
 const echo_reach = 40.0
 
-// A click or a tap, and the dialogs that were open when it came.
-data Click { event: browser.PointerEvent, dialogs: List<HTMLDialogElement> }
+// The dialogs that are open. A key or a pointer acts only while they're as they were when it went
+// down.
+type Dialogs = List<HTMLDialogElement>
 
+data Press { dialogs: Dialogs, is_echo: Bool }
+data Click { dialogs: Dialogs, event: browser.PointerEvent }
+
+var held_keys = Map<Text, Dialogs>()
+var press: Press? = none
 var recent_click: Click? = none
-var is_echo = false
 
 task watch_presses {
+  window.on_keydown(event => begin_key(event), capture: true)
+  window.on_keyup(event => end_key(event), capture: true)
   window.on_pointerdown(event => begin_press(event), capture: true)
-  window.on_touchstart(event => if @is_echo { ignore(event) }, capture: true, passive: false)
-  window.on_mousedown(event => if @is_echo { ignore(event) }, capture: true)
+  window.on_touchstart(event => if is_void() { ignore(event) }, capture: true, passive: false)
+  window.on_mousedown(event => if is_void() { ignore(event) }, capture: true)
   window.on_click(event => end_press(event), capture: true)
   await until false
 }
 
-fn open_dialogs() -> List<HTMLDialogElement> { document.query_selector_all("dialog[open]").list() }
+fn open_dialogs() -> Dialogs { document.query_selector_all("dialog[open]").list() }
 
 fn place_of(event: browser.PointerEvent) -> Vector { point(event.client_x, event.client_y) }
 
@@ -31,17 +38,41 @@ fn ignore(event: Event) {
   event.stop_propagation()
 }
 
+fn begin_key(event: KeyboardEvent) {
+  if not event.repeat {
+    @held_keys[event.code] = open_dialogs()
+    return
+  }
+
+  // Outside a dialog, a repeat of these would bowl another ball.
+  would_bowl = event.key is " " | "Enter" and open_dialogs().is_empty()
+  if would_bowl or @held_keys.get(event.code) != open_dialogs() { ignore(event) }
+}
+
+// Space presses a button as it's let go.
+fn end_key(event: KeyboardEvent) {
+  if @held_keys.swap_remove(event.code) != open_dialogs() { ignore(event) }
+}
+
 fn begin_press(event: browser.PointerEvent) {
-  @is_echo = @recent_click is some(click)
-    and click.dialogs.any(dialog => not open_dialogs().has(dialog))
+  dialogs = open_dialogs()
+  is_echo = @recent_click is some(click)
+    and click.dialogs.any(dialog => not dialogs.has(dialog))
     and place_of(event).distance_to(place_of(click.event)) <= echo_reach
-  if @is_echo { event.stop_propagation() }
+  @press = Press { dialogs, is_echo }
+  if is_echo { event.stop_propagation() }
+}
+
+// A finger clicks whatever is under it as it lifts, which may be a card that has opened since.
+fn is_void() -> Bool {
+  @press is some(press) and (press.is_echo or press.dialogs != open_dialogs())
 }
 
 fn end_press(event: browser.PointerEvent) {
   // A click that a key makes has no count.
   if event.detail == 0 { return }
-  if @is_echo { ignore(event) } else { remember(Click { event, dialogs: open_dialogs() }) }
+  if is_void() { ignore(event) } else { remember(Click { dialogs: open_dialogs(), event }) }
+  @press = none
 }
 
 action remember(click: Click) {
