@@ -117,6 +117,7 @@ A press never also bowls a ball, or closes a card that came after it. Nothing is
 - When a click or a tap closes a dialog, another that begins within half a second and 40 pixels of it does nothing, whatever is there. Keys, presses elsewhere and later presses all work.
 - A key, a finger or a mouse button that went down before a dialog opened or closed does nothing more, whether it repeats or is let go.
 - Space and Enter bowl only as they go down, so holding one never bowls another ball. A held arrow goes on aiming.
+- A pinch doesn't bowl. A second finger, on the plan or off it, calls the shot off and puts the aim back, and no new drag begins until every finger has lifted.
 
 ## The code
 

@@ -1,5 +1,5 @@
 import test_tabs { BrowserTab, css, wait }
-import ./playing { aim_shown, is_rolling, open_game, score }
+import ./playing { aim_shown, finish_shot, is_rolling, open_game, open_phone, score, totals }
 
 with test_tabs
 
@@ -7,6 +7,11 @@ with test_tabs
 fn point_at(tab: BrowserTab, x: F64, y: F64) {
   scale = tab.bounding_box(css(".stage")).width / 960.0
   tab.point_at(css(".stage"), x * scale, y * scale)
+}
+
+fn touch(tab: BrowserTab, x: F64, y: F64, finger: Int = 1) {
+  scale = tab.bounding_box(css(".stage")).width / 960.0
+  tab.finger_down(css(".stage"), x * scale, y * scale, finger: finger)
 }
 
 fn start_drag() -> BrowserTab {
@@ -48,15 +53,55 @@ test "on a phone the plan stands on end, and a finger aims up it" {
   expect is_rolling(tab)
 }
 
-test "a second finger neither aims nor bowls, and a touch that's interrupted bowls nothing" {
+test "a touch that's interrupted bowls nothing" {
   tab = open_game()
-  scale = tab.bounding_box(css(".stage")).width / 960.0
-  tab.finger_down(css(".stage"), 330.0 * scale, 60.0 * scale)
-  tab.finger_down(css(".stage"), 600.0 * scale, 300.0 * scale, finger: 2)
-  tab.finger_up(finger: 2)
+  touch(tab, 330, 60)
   expect aim_shown(tab) == ["45.0° left", "57"] and not is_rolling(tab)
   tab.cancel_touch()
   expect aim_shown(tab) == ["straight", "40"] and not is_rolling(tab)
+}
+
+test "a pinch bowls nothing and puts the aim back, and then one finger bowls" {
+  tab = open_phone("/?night=1")
+  playing.bowl(tab, 0, 10)
+  stage = css(".stage")
+  tab.finger_down(stage, 120, 220)
+  tab.finger_down(stage, 130, 180, finger: 2)
+  tab.finger_move(stage, 110, 280)
+  tab.finger_move(stage, 140, 120, finger: 2)
+  for finger in each([1, 2], [2, 1]) { tab.finger_up(finger: finger) }
+  expect totals(tab)[3] == 1 and aim_shown(tab) == ["straight", "10"] and not is_rolling(tab)
+
+  tab.finger_down(stage, 120, 220)
+  tab.finger_move(stage, 110, 280)
+  tab.finger_up()
+  finish_shot(tab)
+  expect totals(tab)[3] == 2
+}
+
+test "wherever a second finger lands, no drag goes on or begins until every finger has lifted" {
+  set_time_limit(120s)
+  tab = open_game()
+  for finger, is_on_plan in each([true, true], [true, false], [false, true]) {
+    if is_on_plan {
+      touch(tab, 330, 60.0 + 300.0 * F64(finger), finger: finger + 1)
+    } else {
+      tab.finger_down(css("h1"), 5, 5, finger: finger + 1)
+    }
+  }
+
+  expect aim_shown(tab) == ["straight", "40"]
+  (lifted, resting) = each((1, 2), (2, 1))
+  tab.finger_up(finger: lifted)
+  touch(tab, 600, 200, finger: lifted)
+  expect aim_shown(tab) == ["straight", "40"]
+  tab.finger_up(finger: resting)
+  tab.finger_up(finger: lifted)
+  expect aim_shown(tab) == ["straight", "40"] and not is_rolling(tab)
+
+  touch(tab, 330, 60)
+  tab.finger_up()
+  expect aim_shown(tab) == ["45.0° left", "57"] and is_rolling(tab)
 }
 
 test "a key that's pressed during a drag calls it off" {

@@ -1,6 +1,6 @@
 // What the page's tests do again and again.
 import json
-import test_tabs { BoundingBox, BrowserTab, becomes_true, css, open_tab, wait }
+import test_tabs { BoundingBox, BrowserTab, becomes_true, css, open_blank_tab, open_tab, wait }
 import ./first_night { whole_night }
 import ./floors { shot }
 import ./logbook { Delivery, Logbook }
@@ -9,6 +9,15 @@ import ./logbook { Delivery, Logbook }
 pub fn open_game(address: Str = "/") -> BrowserTab {
   tab = open_tab(address)
   tab.store(:local, "muted", "true")
+  tab
+}
+
+pub fn open_phone(address: Str) -> BrowserTab {
+  tab = open_blank_tab()
+  tab.add_touch_screen()
+  tab.resize(320, 568)
+  tab.store(:local, "muted", "true")
+  tab.visit(address)
   tab
 }
 

@@ -1,10 +1,10 @@
 // One press does one thing, as dialogs come and go under it.
-import test_tabs { BrowserTab, becomes_true, css, open_blank_tab, wait }
+import test_tabs { BrowserTab, becomes_true, css, wait }
 import ./first_night { whole_night }
 import ./geometry { Vector, point }
 import ./playing {
   bowl, calls, card, finish_night_one, finish_shot, go_to, is_rolling, open_card, open_game,
-  play_night_one, score, start_shot, take_aim, takings, title, totals,
+  open_phone, play_night_one, score, start_shot, take_aim, takings, title, totals,
 }
 
 with test_tabs
@@ -42,15 +42,6 @@ fn press_twice(tab: BrowserTab, hand: Hand, target: Str, gap: Duration) -> Vecto
   wait(gap)
   press_at(tab, hand, place)
   place
-}
-
-fn open_phone(address: Str) -> BrowserTab {
-  tab = open_blank_tab()
-  tab.add_touch_screen()
-  tab.resize(320, 568)
-  tab.store(:local, "muted", "true")
-  tab.visit(address)
-  tab
 }
 
 test "a double click on Same night again bowls nothing, and a click a second later bowls" {
