@@ -85,6 +85,12 @@ pub fn Ball.meet_door(edit self, edit door: Door, leaf: Line) -> Knock? {
     }
   }
 
+  // Wherever a latched door is knocked, the impact is the ball's speed square to it, rounded down.
+  spec square_speed = -(old @velocity).dot(leaf.normal_toward(old @place))
+  claim if old door.is_latched and result is some(knock) {
+    F64(knock.impact) <= square_speed / speed_per_point < F64(knock.impact + 1)
+  }
+
   // A ball that's on the wrong side of a shut door does nothing at all to it.
   spec side = (old door.fitting).side_of(leaf, old @place)
   claim if door.fitting.motion == :one_way and old door.is_shut() and side == :pull {

@@ -40,6 +40,12 @@ pub fn Line.fraction_beside(self, place: Vector) -> F64 {
   (place - @from).dot(@span()) / @span().dot(@span())
 }
 
+// The direction that's square to the line, on the side where `place` is.
+pub fn Line.normal_toward(self, place: Vector) -> Vector {
+  along = @span().with_length(1.0)
+  if along.cross(place - @from) < 0.0 { point(along.y, -along.x) } else { point(-along.y, along.x) }
+}
+
 pub fn Line.nearest_to(self, place: Vector) -> Vector {
   @at(@fraction_beside(place).clamp(0.0, 1.0))
 }
@@ -89,3 +95,5 @@ expect line(0, 0, 8, 0).without(line(9, 0, 12, 0)) == [line(0, 0, 8, 0)]
 expect line(0, 0, 10, 0).nearest_to(point(4, 3)) == point(4, 0)
 expect line(0, 0, 10, 0).nearest_to(point(14, 3)) == point(10, 0)
 expect point(1, 0).turned(0.5).y > 0.0 and point(1, 0).cross(point(0, 1)) > 0.0
+expect line(0, 0, 10, 0).normal_toward(point(14, 3)) == point(0, 1)
+expect line(0, 0, 3, 4).normal_toward(point(5, 0)).distance_to(point(0.8, -0.6)) < 0.000001

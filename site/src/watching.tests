@@ -1,8 +1,8 @@
 // Watches a shot from outside, by the places of things. It shares no code with the collisions.
-import ./ball { Aim }
+import ./ball { Aim, Ball }
 import ./door { Door }
 import ./geometry { Line, Vector }
-import ./night { Event, Night }
+import ./night { Event, Night, step_seconds }
 
 // The ball's radius is 12, and a palm's is 20. A ball that's squeezed between two things sinks a
 // little way into one of them.
@@ -16,9 +16,9 @@ pub fn crosses(a: Line, b: Line) -> Bool {
   side(a, b.from) * side(a, b.to) < 0.0 and side(b, a.from) * side(b, a.to) < 0.0
 }
 
-fn side(line: Line, place: Vector) -> F64 { line.span().cross(place - line.from) }
+pub fn side(line: Line, place: Vector) -> F64 { line.span().cross(place - line.from) }
 
-fn is_beside(line: Line, place: Vector) -> Bool {
+pub fn is_beside(line: Line, place: Vector) -> Bool {
   (place - line.from).dot(line.span()) > 0.0 and (place - line.to).dot(line.span()) < 0.0
 }
 
@@ -44,6 +44,17 @@ fn expect_not_through(door: Door, earlier: Door, travel: Line) {
   }
 }
 
+// A knock on a latched door has the impact of the ball's speed square to that door, at 9 units a
+// second for each point.
+fn expect_square_impact(event: Event, earlier: [Door], take ball: Ball) {
+  :knock(door, knock) = event else return
+  if not earlier[door].is_latched { return }
+  doorway = earlier[door].fitting.doorway
+  ball.roll(step_seconds)
+  square = doorway.span().cross(ball.velocity).abs() / doorway.length() / 9.0
+  expect F64(knock.impact) - 0.000001 <= square < F64(knock.impact) + 1.000001
+}
+
 // Bowls a ball, and returns all that happened.
 pub fn watch_shot(edit night: Night, aim: Aim) -> List<Event> {
   walls = night.plan.walls()
@@ -51,7 +62,7 @@ pub fn watch_shot(edit night: Night, aim: Aim) -> List<Event> {
   var has_opened = List.filled(night.doors.size, false)
   night.bowl(aim)
   while night.phase != :ready {
-    (was_rolling, from, seen) = (night.phase == :rolling, night.ball.place, events.size)
+    (was_rolling, ball, seen) = (night.phase == :rolling, night.ball, events.size)
     earlier = copy night.doors
     night.step(edit events)
     steps += 1
@@ -64,7 +75,8 @@ pub fn watch_shot(edit night: Night, aim: Aim) -> List<Event> {
 
     if not was_rolling { continue }
 
-    travel = Line { from, to: night.ball.place }
+    for event in events[seen..] { expect_square_impact(event, earlier, ball) }
+    travel = Line { from: ball.place, to: night.ball.place }
     expect walls.all(wall => gap(wall, travel.to) > least_gap and not crosses(wall, travel))
     expect night.plan.palms.all(palm => palm.distance_to(travel.to) > least_palm_gap)
     for i, door in night.doors {
