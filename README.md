@@ -19,7 +19,7 @@ This table holds for any floor plan. In a night shift it holds within each shot.
 |-|-|-|
 | A door never swings beyond its stop. | Every door's angle is always between its stops. A revolving door has none. | That a door is drawn at the angle that it really has, and that no door's arc crosses a wall. |
 | A door never opens from the wrong side by a direct push. | Unless its latch has given, a shut door stays shut until the ball knocks it, or knocks a door that holds its cord. A knock on the wrong side of a one-way door doesn't open it, doesn't pull its cord, and doesn't speed its opening if it's ajar. A one-way door that's closing doesn't pull its cord. | Working out which side the ball is on, and that a push from the right side, or a cord, does open the door. |
-| Impact strength decides whether a latch gives. | In every step of a shot, a latch gives exactly when its door is knocked from the push side with an impact of its strength or more. Until then the door stays shut, even to a cord. Impact is rounded down. | That a ball which reaches a door knocks it, and working out how fast the two meet. |
+| Impact strength decides whether a latch gives. | In every step of a shot, a latch gives exactly when its door is knocked from the push side with an impact of its strength or more. Until then the door stays shut, even to a cord. Wherever a ball knocks a door whose latch holds, the impact is its speed square to that door, rounded down. | That a ball which reaches a door knocks it, working out which way is square to the door, and whether a ball at the joint hits the door or the wall. |
 | Latched doors keep their state between shots. | Whenever a ball is put out, every door is still: wide open if its latch has given, and otherwise shut. Nothing moves between shots, bowling and hints leave the doors as they were, and no step of a shot catches a latch again. | That the doors do come to rest, and coming back to a floor. |
 | Take back only returns a floor to a state that it was in. | After a ball, Take back brings back the floor as it was before that ball. After Start over, it brings back the floor that was cleared, less any ball that was still rolling. A hint doesn't change what comes back. With no ball bowled, Start over changes nothing. | Going back through several steps, that Start over leaves a fresh floor, and that no card comes back. |
 | Each sleeper is counted as woken at most once. | A guest who's been woken or served keeps that entry through every later step. Each sleeper is either still asleep or counted once. | That the page shows this count. |
@@ -36,6 +36,7 @@ These are tested, and not proved: every shot ends; a ball passes through no wall
 
 - Every ball starts from the same mat, and its shot is over when it stops or touches a rug. A ball that touches a sleeper's rug wakes them.
 - Impact is the speed square to the door, on the same scale as power. Weak hits don't add up.
+- While its latch holds, a door is flush with its wall. Where the ball first touches decides which of them it hits, however hard it's bowled. On the wall there's no knock, and it rebounds as from the rest of that wall.
 - If a latch is the first thing that a shot will meet, the forecast gives the impact and says whether the latch "gives" or "holds". That stands just above the latch's number, and both are drawn over the rest of the aim.
 - Once a latch has given, its door falls open and stays open. All other doors spring back before the next ball.
 - Only a door that hits its stop or its frame makes a bang, which carries through walls.

@@ -57,6 +57,21 @@ fn Ball.clear_of(edit self, spot: Vector, thickness: F64) -> Vector? {
   normal
 }
 
+// The same for a leaf that's flush with a wall, and so has a face but no ends. A step takes the
+// ball a little way in, and maybe past the joint, so this goes by where it first touched.
+fn Ball.clear_of_face(edit self, leaf: Line) -> Vector? {
+  normal = leaf.normal_toward(@place)
+  depth = radius + half_thickness - (@place - leaf.from).dot(normal)
+  closing = -@velocity.dot(normal)
+  if depth <= 0.0 or closing <= 0.0 { return none }
+
+  // No step is as long as the ball's radius, so a longer way is that of a ball in another doorway.
+  way_in = @velocity * (depth / closing)
+  if way_in.length() > radius or not leaf.is_beside(@place - way_in) { return none }
+  @place += normal * depth
+  normal
+}
+
 // Rebounds from something round and fixed. Returns how fast the ball hit it, or 0 if it didn't.
 pub fn Ball.meet_post(edit self, spot: Vector, thickness: F64) -> F64 {
   normal = @clear_of(spot, thickness) else return 0.0
@@ -106,7 +121,7 @@ pub fn Ball.meet_door(edit self, edit door: Door, leaf: Line) -> Knock? {
 
   struck_side = door.fitting.side_of(leaf, @place)
   spot = leaf.nearest_to(@place)
-  normal = try @clear_of(spot, half_thickness)
+  normal = try if door.is_latched { @clear_of_face(leaf) } else { @clear_of(spot, half_thickness) }
 
   // The leaf moves toward the ball when it shuts on its push side, or opens on its pull side.
   lever = try Lever.of((spot - leaf.from).cross(normal).abs())

@@ -40,6 +40,8 @@ pub fn Line.fraction_beside(self, place: Vector) -> F64 {
   (place - @from).dot(@span()) / @span().dot(@span())
 }
 
+pub fn Line.is_beside(self, place: Vector) -> Bool { 0.0 <= @fraction_beside(place) <= 1.0 }
+
 // The direction that's square to the line, on the side where `place` is.
 pub fn Line.normal_toward(self, place: Vector) -> Vector {
   along = @span().with_length(1.0)

@@ -244,7 +244,7 @@ fn Night.roll(edit self, edit events: List<Event>) {
   }
 
   // The walls come last, so that a door can't squeeze the ball through one.
-  var bump = 0.0
+  var bump = @meet_latched_doorways()
   for palm in @plan.palms { bump += @ball.meet_post(palm, palm_radius) }
   for wall in @walls { bump += @ball.meet_wall(wall) }
   if bump > 0.0 { events.push(:bump(bump)) }
@@ -256,6 +256,20 @@ fn Night.roll(edit self, edit events: List<Event>) {
   } else if @ball.speed() < 5.0 {
     @phase = :settling(none)
   }
+}
+
+// A ball that touched the wall may have got past the joint with a latched door. It rebounds as if
+// the wall went on, and not from the wall's end. Returns how fast it hit.
+fn Night.meet_latched_doorways(edit self) -> F64 {
+  proved require @phase != :ready
+
+  var bump = 0.0
+  for door in @doors {
+    doorway = door.fitting.doorway
+    if door.is_latched and doorway.is_beside(@ball.place) { bump += @ball.meet_wall(doorway) }
+  }
+
+  bump
 }
 
 fn Night.meet_door(edit self, index: Size, edit events: List<Event>) {
