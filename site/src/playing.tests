@@ -21,6 +21,15 @@ pub fn open_phone(address: Str) -> BrowserTab {
   tab
 }
 
+// A browser that has only what's sure to outlast a kill of this tab's, which is the area :unsent.
+pub fn open_after_kill(tab: BrowserTab, address: Str) -> BrowserTab {
+  later = open_blank_tab(browser: "killed")
+  for key in tab.stored_keys(:unsent) { later.store(:unsent, key, tab.stored(:unsent, key)) }
+  later.visit(address)
+  later.store(:local, "muted", "true")
+  later
+}
+
 pub fn take_aim(tab: BrowserTab, degrees: F64, power: Int) {
   tab.type("Aim", "{degrees}")
   tab.type("Power", "{power}")

@@ -1,5 +1,8 @@
-import test_tabs { BrowserTab, becomes_true, css, wait }
-import ./playing { bowl, finish_shot, go_to, open_game, remark, score, take_aim }
+import test_tabs { BrowserTab, becomes_true, css, open_blank_tab, wait }
+import ./playing {
+  bowl, close_by, finish_shot, go_to, open_after_kill, open_game, remark, score, start_shot,
+  take_aim, title,
+}
 
 with test_tabs
 
@@ -187,4 +190,43 @@ test "the game goes on when what's saved is unreadable, or nothing can be saved"
   go_to(tab, 4)
   bowl(tab, -2, 80)
   expect card(tab)[3] == "Star: 1 ball, par 1"
+}
+
+test "a kill loses no floor's score, from the moment that its last room is served" {
+  tab = open_game()
+  floor = each(1..=8)
+  go_to(tab, floor)
+  route = floors[floor - 1].route
+  for aim in route[..route.size - 1] { bowl(tab, aim.degrees, aim.power) }
+  start_shot(tab, route[route.size - 1].degrees, route[route.size - 1].power)
+  expect becomes_true(15s, () => lift_stars(tab)[floor - 1] == 3)
+  later = open_after_kill(tab, "/")
+  expect lift_stars(later) == lift_stars(tab) and later.screen() == open_game().screen()
+}
+
+// The game once kept its scores in :local, and a tab that still has that version goes on doing so.
+const six_stars = `{"best":{"Push":{"balls":2,"woken":0},"Swing":{"balls":2,"woken":0}}}`
+
+test "the stars that an earlier version saved are shown, and then outlast a kill too" {
+  tab = open_blank_tab()
+  tab.store(:local, "records", six_stars)
+  tab.visit("/")
+  for shown in [tab, open_after_kill(tab, "/")] {
+    expect lift_stars(shown) == [3, 3, 0, 0, 0, 0, 0, 0] and title(shown) == "Floor 3 Latch"
+  }
+}
+
+test "each floor keeps the better of its scores from this version and an earlier one" {
+  tab = open_game()
+  serve_first_floor(tab, 80)
+  close_by(tab, "Next floor")
+  go_to(tab, 4)
+  bowl(tab, -2, 80)
+  is_heard = each(true, false)
+  earlier = `{"best":{"Push":{"balls":2,"woken":0},"Pull":{"balls":9,"woken":1}}}`
+  tab.store(:local, "records", earlier, is_heard: is_heard)
+  if not is_heard { tab.reload() }
+  for shown in [tab, open_after_kill(tab, "/")] {
+    expect lift_stars(shown) == [3, 0, 0, 3, 0, 0, 0, 0]
+  }
 }
