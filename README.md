@@ -5,7 +5,7 @@ A game in a web page, drawn in SVG. Room service at this hotel goes by bowling b
 Roll a ball onto the rug of every lit room. Press on the plan and drag to aim, and let go to bowl, or use the sliders, or the arrow keys and Space. A dotted line shows the shot to just past its first contact. A floor has three stars: for serving every room, for waking nobody, and for keeping to par. Night shift is a second way to play, for tips, and each of its nights has a link to share.
 
     stet run --watch    # serves it at http://127.0.0.1:8080, and needs Node 22.15 or later
-    stet test           # runs the tests, some of them in Chromium
+    stet test --scripts # runs the tests, some of them in Chromium, and the scripts that kill one
     stet prove          # proves the claims
     stet release        # writes the site to site/dist
 
@@ -26,7 +26,7 @@ This table holds for any floor plan. In a night shift it holds within each shot.
 | A bang wakes the sleepers who hear it. | A door bangs exactly when it hits a stop or its frame with its tip at a set speed or more, even once the ball is out of play. A sleeper is woken exactly when a bang is within earshot or their room takes in the ball. | How fast a door swings, where its bang is, how far that carries, and who is within that reach. |
 | A room is served by a ball on its rug. | A waiting guest is served exactly when their room takes in the ball. A room takes in only a ball that touches its rug, and a ball that touches a rug rolls no further. The orders are complete exactly when all have been served. | Working out whether the ball touches a rug, and that it's the rug that's drawn. |
 | The porter vouches only for his own shot. | A hint is never out of date: the porter would still approve of it on the floor as it now stands. | That he has a hint to give, that he approves only of a shot which helps and wakes nobody, and that he speaks of it only while the aim is the hint's. |
-| Playing again never loses a star. | Entering a score leaves that floor with the greater number of stars, and the others unchanged. | That a finished floor's score is entered, saving it in the browser from one tab or two, and that no two floors share a title. |
+| Playing again never loses a star. | Entering a score leaves that floor with the greater number of stars, and the others unchanged. | That a finished floor's score is entered, saving it in the browser from one tab or two, keeping it through a kill or from an earlier version, and that no two floors share a title. |
 
 That a cord leads to a door that exists is tested for the eight floors, and checked whenever it's pulled.
 
@@ -48,7 +48,7 @@ These are tested, and not proved: every shot ends; a ball passes through no wall
 - After a click on the lift or on Sound, and whenever the help closes, the arrows aim and Space bowls. Someone who tabs to a control gets that control's keys.
 - On an upright phone of 320 by 568 or more, every floor shows its whole plan without scrolling. On a short one, the floor's tip goes below the controls.
 - The sound never adds up to more than full volume. Notes that would pass it are turned down as they start, and any others are played as they are.
-- Best scores and the sound switch are saved. A score is saved as soon as the last room is served, and counts anyone whom that shot has yet to wake. A floor in progress lasts until the page is reloaded.
+- Best scores and the sound switch are saved. A score is saved as soon as the last room is served, and counts anyone whom that shot has yet to wake. It outlasts a browser that's killed, and so do scores that an earlier version saved, once this one has opened. A floor in progress lasts until the page is reloaded.
 
 ## The night shift
 

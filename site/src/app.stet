@@ -5,6 +5,7 @@ import ./commands
 import ./copier { BrowserCopier, Copier }
 import ./duty
 import ./link
+import ./opening
 import ./presses
 import ./session
 import ./views/controls { Controls }

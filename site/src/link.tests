@@ -24,13 +24,13 @@ test "a link keeps the stars, and the address has the night only while the shift
   tab = open_game()
   bowl(tab, 1, 62)
   bowl(tab, -39, 50)
-  records = tab.stored(:local, "records")
+  records = tab.stored(:unsent, "scores") else panic("nothing is saved")
   tab.visit("/?night=7")
   expect title(tab) == "Floor 3 Latch" and calls(tab) == "304 at 10, 801 at 10, 804 at 10"
   tab.click("Leave shift")
   expect tab.address() == "/" and tab.texts(css(".stars b"))[0] == "★★★"
   tab.click("Resume shift")
-  expect tab.address() == "/?night=7" and tab.stored(:local, "records") == records
+  expect tab.address() == "/?night=7" and tab.stored(:unsent, "scores") == records
 }
 
 test "a night from its link is the night from the picker, and plays the same by the keys" {

@@ -23,11 +23,15 @@ pub fn open_phone(address: Str) -> BrowserTab {
 
 // A browser that has only what's sure to outlast a kill of this tab's, which is the area :unsent.
 pub fn open_after_kill(tab: BrowserTab, address: Str) -> BrowserTab {
-  later = open_blank_tab(browser: "killed")
-  for key in tab.stored_keys(:unsent) { later.store(:unsent, key, tab.stored(:unsent, key)) }
-  later.visit(address)
-  later.store(:local, "muted", "true")
-  later
+  // A test can reach that area only through a tab that has the page.
+  filler = open_tab("/", browser: "killed")
+  filler.store(:local, "muted", "true")
+  for key in tab.stored_keys(:unsent) {
+    filler.store(:unsent, key, tab.stored(:unsent, key), is_heard: false)
+  }
+
+  filler.close()
+  open_tab(address, browser: "killed")
 }
 
 pub fn take_aim(tab: BrowserTab, degrees: F64, power: Int) {

@@ -184,6 +184,7 @@ test "two tabs that finish floors at the same time keep each other's stars" {
 
 test "the game goes on when what's saved is unreadable, or nothing can be saved" {
   tab = open_game()
+  tab.store(:unsent, "scores", "not JSON")
   tab.store(:local, "records", "not JSON")
   tab.reload()
   tab.set_storage_full(true)

@@ -10,7 +10,7 @@ import ./sound
 import ./visit { Visit }
 
 // These wait, just as they are, while the bowler is on the night shift.
-var ordinary_level = progress.first_unfinished()
+var ordinary_level = 0
 pub var visit = Visit(floors[@ordinary_level])
 
 // This is set from when a floor is finished until its card is put away.
@@ -28,10 +28,13 @@ pub live events = if duty.is_on { duty.latest_shot?.events else [] } else { @vis
 pub live can_bowl = @night.can_bowl()
 
 pub fn go_to(wanted: Int) {
-  if duty.is_on { return duty.ride_to(wanted) }
+  if duty.is_on { duty.ride_to(wanted) } else { visit_floor(wanted) }
+}
+
+pub fn visit_floor(wanted: Int) {
   dismiss_result()
-  if wanted == @level { return }
-  @parked[@level] = @visit
+  if wanted == @ordinary_level { return }
+  @parked[@ordinary_level] = @visit
   @ordinary_level = wanted
   @visit = @parked.swap_remove(wanted) else Visit(floors[wanted])
 }
