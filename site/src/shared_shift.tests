@@ -1,8 +1,8 @@
 // One shift, seen from several tabs.
 import test_tabs { BrowserTab, css, open_tab, role, wait }
 import ./playing {
-  begin_night, bowl, calls, finish_shot, go_to, open_game, open_shift, rooms, start_shot, takings,
-  title, totals,
+  begin_night, bowl, calls, finish_shot, go_to, open_after_kill, open_game, open_shift, rooms,
+  start_shot, takings, title, totals,
 }
 
 with test_tabs
@@ -117,4 +117,19 @@ test "a saved shift that's damaged doesn't stop the game" {
   }
 
   expect calls(tab) == "102 at 10, 301 at 10, 104 at 10"
+}
+
+test "a new tab opens where the bowler last was, after a kill or in an earlier version" {
+  tab = open_shift()
+  go_to(tab, 3)
+  later = open_after_kill(tab, "/")
+  expect title(later) == "Floor 3 Latch" and calls(later) == calls(tab)
+
+  // The game once kept this in :local.
+  tab.store(:unsent, "post", none)
+  tab.store(:local, "last-post", `{"is_on_duty":true,"serial":1,"level":5}`)
+  upgraded = open_game()
+  expect title(upgraded) == "Floor 6 Ajar"
+  go_to(upgraded, 3)
+  expect title(open_game()) == "Floor 3 Latch"
 }

@@ -1,7 +1,7 @@
 // Plays the built site in a Chromium that can be killed, which a page test can't do.
 import { spawn } from 'node:child_process'
 import { once } from 'node:events'
-import { mkdtempSync, rmSync } from 'node:fs'
+import { cpSync, mkdtempSync, rmSync } from 'node:fs'
 import { readFile } from 'node:fs/promises'
 import { createServer } from 'node:http'
 import { tmpdir } from 'node:os'
@@ -45,6 +45,13 @@ export class Browser {
 
   kill() { return this.#end(() => process.kill(-this.#child.pid, 'SIGKILL')) }
   quit() { return this.#end(() => this.#send('Browser.close', {}, null)) }
+
+  // Another browser that has what this one left on its disk.
+  copy() {
+    const twin = new Browser()
+    cpSync(this.#profile, twin.#profile, { recursive: true, filter: it => !/Singleton/.test(it) })
+    return twin
+  }
 
   async read(expression) {
     const reply = await this.#send('Runtime.evaluate', { expression, returnByValue: true })
