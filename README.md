@@ -98,6 +98,7 @@ A night's link is the game's address with `?night=42` on the end. Three rules al
 The owner gave these too:
 
 - A link goes straight into a fresh shift. Its number is read as the picker reads it. If that's refused, nothing starts, and the picker opens with its sentence about the range.
+- After the browser is killed, a link does just what it does after an ordinary quit.
 - In a shift, the address is that night's link, and on the ordinary floors it has no night. Neither change is a step for Back.
 - Share, on the card that ends a shift, copies "I took 76 on night 1 of Push, Pull and Revolve.", a space and the whole link. The figure is this shift's takings. The card then says "Copied.", or shows the text if the browser refused.
 - On a touch screen of 320 by 568, no button covers the game's title, the card's four labels stand apart, and all its buttons show without scrolling.
@@ -107,9 +108,10 @@ And these were left open:
 - A link never replaces a shift that's under way by itself, since a ball is never undone and Give up asks first. A link to that shift's night resumes it, which is also what a reload does. A link to another night asks whether to give the shift up, and on a no, the game is as it would have been with no link. On a yes, other tabs that were in the shift follow into the new one.
 - A finished shift's own link comes back to its card, until that's closed. Another night's link begins at once, as Next night would, since the best is already saved.
 - The picker shows what a refused link had for its night, and the address drops that at once. It opens over any shift, and a night that's typed there is then treated as the link's.
+- The page shows nothing, and follows no link, until the browser's storage has answered or refused, which takes a moment. There's no time limit, since opening any sooner could show a shift that's out of date.
 - A night's link has nothing else after the `?`, and no `#`. An address with no night is left as it is until a shift is entered.
 
-Nothing is proved of links themselves. They rely on the shift's proved rule that beginning a shift, or giving one up, changes no best. The rest is only tested: reading the link, that it gives the same night as the picker, that it asks before replacing a shift, the stars, the address, Back and Share. The tests fake the browser's refusal to copy.
+Nothing is proved of links themselves. They rely on the shift's proved rule that beginning a shift, or giving one up, changes no best. The rest is only tested: reading the link, that it gives the same night as the picker, that it asks before replacing a shift, the stars, the address, Back, Share, and opening after a kill. That last relies on Stet putting back what a kill took before it answers a request for a file, which its guide doesn't promise, so the scripts in test/ check it in a real Chromium. The tests fake the browser's refusal to copy.
 
 ## One press does one thing
 
@@ -122,6 +124,6 @@ A press never also bowls a ball, or closes a card that came after it. Nothing is
 
 ## The code
 
-It's all in site/src. The rules have no vars or views: door, ball, ledger, night, visit, score and mixer, and for the night shift, roster, shift, rounds and logbook. In the code, a Night is one floor in play, and a Shift is the books of a whole night shift. The terms that the night's claims use are in night_terms, and watching.tests follows a shot step by step, apart from the code for collisions. The floors are in lower_floors and upper_floors, each with a route that sets its par and supplies its hints. The page's state is in session, duty (for the shift), link (for the address), gesture, presses and progress, and its drawing is in views/.
+It's all in site/src, apart from the scripts in test/, which are for Node. The rules have no vars or views: door, ball, ledger, night, visit, score and mixer, and for the night shift, roster, shift, rounds and logbook. In the code, a Night is one floor in play, and a Shift is the books of a whole night shift. The terms that the night's claims use are in night_terms, and watching.tests follows a shot step by step, apart from the code for collisions. The floors are in lower_floors and upper_floors, each with a route that sets its par and supplies its hints. The page's state is in opening, session, duty (for the shift), link (for the address), gesture, presses and progress, and its drawing is in views/.
 
 The page uses Stet's look, icons, dialog, tabs, tooltips, shortcuts and undo. It leaves three parts that might have fitted. The ledger and the waiting calls are short lists with nothing to sort or filter, so neither is a data_table. The plan isn't zoomable, because a drag on it aims. And the porter's remark isn't a toast, because it has to stay while the next shot is aimed. Nor is "Copied.", which belongs on the card.

@@ -30,6 +30,7 @@ view Page() {
     Window.scroll("html", 0, 0)
   }
 
+  if not opening.is_done { return }
   <main
     on.keydown={if @listener.press(event, commands.available) is some(deed) { commands.run(deed) }}
   >

@@ -28,8 +28,11 @@ live saved = storage.slot(
 
 // A reload comes back to this tab's own post, and a new tab opens at the last that any tab took.
 live own_post = storage.slot("own-post", Post {}, area: :session)
-live last_post = storage.slot("last-post", Post {})
-var post = @own_post.found else @last_post.value
+live last_post = storage.slot("post", Post {}, area: :unsent)
+var post = Post {}
+
+// Earlier versions of the game saved the last post here.
+live earlier_post = storage.slot("last-post", Post {})
 
 var replay: Replay? = none
 var last_ball: Delivery? = none
@@ -70,7 +73,10 @@ pub live night: Night? = match @shift {
   none => none
 }
 
-task keep_first_post { @own_post.set(@post) }
+pub fn take_first_post() {
+  @post = @own_post.found else @last_post.found else @earlier_post.value
+  @own_post.set(@post)
+}
 
 // Or else this tab would be pulled into the next shift that another begins.
 task leave_dropped_shift {

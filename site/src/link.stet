@@ -4,6 +4,7 @@ import router
 import widgets/dialog
 import ./commands
 import ./duty
+import ./opening
 import ./roster { NightNumber }
 
 // The night that the page was opened with. From then on, the address only follows the screen.
@@ -25,6 +26,8 @@ fn path() -> Text { router.url.cut('?').0 }
 pub fn whole_link(night: NightNumber) -> Text { "{window.origin}{path()}{query_for(night)}" }
 
 task open_link {
+  run while opening.is_done
+
   night = roster.parse_night(@wanted else return) else return
   open(night)
 }
@@ -51,6 +54,7 @@ pub action open(night: NightNumber) {
 }
 
 task follow_screen {
+  run while opening.is_done
   restart on duty.shift?.night, router.url
 
   if duty.shift is some(shift) {

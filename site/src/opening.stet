@@ -1,8 +1,11 @@
 // Opens the game where the bowler left it. After a browser is killed, its latest saves come back
-// only a moment after the page has loaded, so this waits for them.
+// only a moment after the page has loaded, so nothing is shown or decided until then.
 import page { Storage }
+import ./duty
 import ./progress
 import ./session
+
+pub var is_done = false
 
 task open_game {
   // There's no such file. A tab's storage works in order, so this waits for those saves.
@@ -10,4 +13,6 @@ task open_game {
 
   progress.keep_earlier_scores()
   session.visit_floor(progress.first_unfinished())
+  duty.take_first_post()
+  @is_done = true
 }
