@@ -66,7 +66,7 @@ The owner gave these too:
 - A sleeper who's woken stays awake until they ring, and costs 5 once in a shift. A waiting guest can't be woken.
 - The lift goes to the night's three floors, between shots. A ball may be bowled where nobody waits, and a latch that has given stays open all shift. There's no Hint, Take back or Start over.
 - A ball counts from the moment it's bowled, so a reload or Leave shift finishes its shot. A reload returns to the same floor. There's one shift at a time, shared by all tabs. Give up asks first, and records nothing.
-- When all ten calls have ended, a card gives the totals and the night's best takings, which are saved.
+- When all ten calls have ended, a card gives the totals and the night's best takings, which are saved. Escape, or a tap outside it, closes the card.
 - On an upright phone of 320 by 568 or more, the waiting calls, the takings and the whole plan show without scrolling. In both ways of playing, room numbers and names keep off the rug's border.
 
 And these were left open:
@@ -98,6 +98,7 @@ A night's link is the game's address with `?night=42` on the end. Three rules al
 The owner gave these too:
 
 - A link goes straight into a fresh shift. Its number is read as the picker reads it. If that's refused, nothing starts, and the picker opens with its sentence about the range.
+- A finished shift's own link comes back to its card, until that's closed. A link asks before it replaces a shift that's under way, even one with no balls.
 - After the browser is killed, a link does just what it does after an ordinary quit.
 - In a shift, the address is that night's link, and on the ordinary floors it has no night. Neither change is a step for Back.
 - Share, on the card that ends a shift, copies "I took 76 on night 1 of Push, Pull and Revolve.", a space and the whole link. The figure is this shift's takings. The card then says "Copied.", or shows the text if the browser refused.
@@ -106,7 +107,7 @@ The owner gave these too:
 And these were left open:
 
 - A link never replaces a shift that's under way by itself, since a ball is never undone and Give up asks first. A link to that shift's night resumes it, which is also what a reload does. A link to another night asks whether to give the shift up, and on a no, the game is as it would have been with no link. On a yes, other tabs that were in the shift follow into the new one.
-- A finished shift's own link comes back to its card, until that's closed. Another night's link begins at once, as Next night would, since the best is already saved.
+- If a shift is finished, another night's link begins at once, as Next night would, since the best is already saved.
 - The picker shows what a refused link had for its night, and the address drops that at once. It opens over any shift, and a night that's typed there is then treated as the link's.
 - The page shows nothing, and follows no link, until the browser's storage has answered or refused, which takes a moment. There's no time limit, since opening any sooner could show a shift that's out of date.
 - A night's link has nothing else after the `?`, and no `#`. An address with no night is left as it is until a shift is entered.

@@ -139,6 +139,12 @@ test "a link to another night asks first, and a no leaves the shift as it was" {
   expect tab.is_visible("Resume shift") == was_left and tab.is_focused("Bowl")
 }
 
+test "a link asks even before it replaces a shift with no balls" {
+  tab = open_game("/?night=5")
+  tab.visit("/?night=6")
+  expect card(tab).starts_with("give up night 5 for night 6?")
+}
+
 test "a yes gives up the shift in every tab, records nothing, and begins the link's night" {
   first = open_shift()
   bowl(first, -39, 50)

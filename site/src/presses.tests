@@ -256,6 +256,12 @@ test "nor does a finger or a mouse button, where the card's button will be or ou
   expect tab.screen() == before
 }
 
+test "a fresh tap outside a shift's card closes it" {
+  tab = open_card()
+  press_at(tab, :finger, point(200, 400))
+  expect card(tab) == "" and tab.is_visible("Night shift")
+}
+
 test "a key that closes a dialog does no more, however long it's held" {
   set_time_limit(120s)
   tab = open_scene(each(Scene.all), :mouse)
