@@ -19,7 +19,7 @@ This table holds for any floor plan. In a night shift it holds within each shot.
 |-|-|-|
 | A door never swings beyond its stop. | Every door's angle is always between its stops. A revolving door has none. | That a door is drawn at the angle that it really has, and that no door's arc crosses a wall. |
 | A door never opens from the wrong side by a direct push. | Unless its latch has given, a shut door stays shut until the ball knocks it, or knocks a door that holds its cord. A knock on the wrong side of a one-way door doesn't open it, doesn't pull its cord, and doesn't speed its opening if it's ajar. A one-way door that's closing doesn't pull its cord. | Working out which side the ball is on, and that a push from the right side, or a cord, does open the door. |
-| Impact strength decides whether a latch gives. | In every step of a shot, a latch gives exactly when its door is knocked from the push side with an impact of its strength or more. Until then the door stays shut, even to a cord. Wherever a ball knocks a door whose latch holds, the impact is its speed square to that door, rounded down. | That a ball which reaches a door knocks it, working out which way is square to the door, and whether a ball at the joint hits the door or the wall. |
+| Impact strength decides whether a latch gives. | In every step of a shot, a latch gives exactly when its door is knocked from the push side with an impact of its strength or more. Until then the door stays shut, even to a cord. Wherever a ball knocks a door that's still latched, the impact is its speed square to that door, rounded down. | That a ball which reaches a door knocks it, working out which way is square to the door, and whether a ball at the joint hits the door or the wall. |
 | Latched doors keep their state between shots. | Whenever a ball is put out, every door is still: wide open if its latch has given, and otherwise shut. Nothing moves between shots, bowling and hints leave the doors as they were, and no step of a shot catches a latch again. | That the doors do come to rest, and coming back to a floor. |
 | Take back only returns a floor to a state that it was in. | After a ball, Take back brings back the floor as it was before that ball. After Start over, it brings back the floor that was cleared, less any ball that was still rolling. A hint doesn't change what comes back. With no ball bowled, Start over changes nothing. | Going back through several steps, that Start over leaves a fresh floor, and that no card comes back. |
 | Each sleeper is counted as woken at most once. | A guest who's been woken or served keeps that entry through every later step. Each sleeper is either still asleep or counted once. | That the page shows this count. |
@@ -119,7 +119,7 @@ Nothing is proved of links themselves. They rely on the shift's proved rule that
 A press never also bowls a ball, or closes a card that came after it. Nothing is proved of this, and all of it is tested.
 
 - When a click or a tap closes a dialog, another that begins within half a second and 40 pixels of it does nothing, whatever is there. Keys, presses elsewhere and later presses all work.
-- A key, a finger or a mouse button that went down before a dialog opened or closed does nothing more, whether it repeats or is let go.
+- A key, a finger or a mouse button that went down before a dialog opened does nothing to it, whether it repeats or is let go. A key that closes a dialog does no more, however long it's held.
 - Space and Enter bowl only as they go down, so holding one never bowls another ball. A held arrow goes on aiming.
 - A pinch doesn't bowl. A second finger, on the plan or off it, calls the shot off and puts the aim back, and no new drag begins until every finger has lifted.
 
