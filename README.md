@@ -123,6 +123,15 @@ A press never also bowls a ball, or closes a card that came after it. Nothing is
 - Space and Enter bowl only as they go down, so holding one never bowls another ball. A held arrow goes on aiming.
 - A pinch doesn't bowl. A second finger, on the plan or off it, calls the shot off and puts the aim back, and no new drag begins until every finger has lifted.
 
+## Known limits
+
+- If the site's data is cleared with a tab open, that tab's last ball can be entered in the next shift that another tab begins.
+- On a touch screen of 667 by 375, the lift covers the end of the game's title.
+- At 568 by 320 the aim and the power overlap, and at 320 by 568 they run together.
+- With forced colors, the lift shows solid stars on floors that have none.
+- A door without a latch has rounded ends, so a ball at its joint can rebound at a slant.
+- The page stays blank if the browser's storage never answers.
+
 ## The code
 
 It's all in site/src, apart from the scripts in test/, which are for Node. The rules have no vars or views: door, ball, ledger, night, visit, score and mixer, and for the night shift, roster, shift, rounds and logbook. In the code, a Night is one floor in play, and a Shift is the books of a whole night shift. The terms that the night's claims use are in night_terms, and watching.tests follows a shot step by step, apart from the code for collisions. The floors are in lower_floors and upper_floors, each with a route that sets its par and supplies its hints. The page's state is in opening, session, duty (for the shift), link (for the address), gesture, presses and progress, and its drawing is in views/.
