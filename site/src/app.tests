@@ -6,7 +6,8 @@ import ./geometry { Area, area }
 import ./night { Event, Night }
 import ./views/svg
 import ./playing {
-  aim_shown, bowl, finish_shot, go_to, is_inside, open_game, remark, rooms, score, take_aim,
+  aim_shown, bowl, finish_shot, go_to, is_inside, latches, open_game, remark, rooms, score,
+  take_aim,
 }
 
 with test_tabs
@@ -206,6 +207,21 @@ test "a floor that's left between shots keeps its latches and its ledger" {
   expect tab.texts(css(".latch text")) == ["45"] and score(tab) == ["1 of 2", "2 par 4", "0"]
 }
 
+test "a floor that's left keeps its aim, and a ball that can be taken back" {
+  tab = open_game()
+  go_to(tab, 3)
+  bowl(tab, 0, 80)
+  expect tab.texts(css(".callout.fleeting")) == ["Gave at 65!"]
+  go_to(tab, 4)
+  bowl(tab, 24, 70)
+  expect tab.texts(css(".callout.fleeting")) == ["Wrong side"]
+  go_to(tab, 3)
+  expect score(tab)[1] == "1 par 4" and latches(tab) == ["45"]
+  expect aim_shown(tab) == ["straight", "80"]
+  tab.click("Take back")
+  expect score(tab)[1] == "0 par 4" and latches(tab) == ["60", "45"]
+}
+
 test "the ledger counts a guest once, though the door bangs on three balls" {
   tab = open_game()
   expect score(tab) == ["0 of 2", "0 par 2", "0"]
@@ -322,9 +338,9 @@ test "wherever a latch is aimed at or hit, its number and the impact can both be
 // The handle and the dotted line go wherever the aim does, so they have to pass underneath.
 test "every latch's number is drawn over the aim's guide" {
   tab = open_game()
-  (floor, latches) = each((3, 2), (6, 1), (8, 1))
+  (floor, count) = each((3, 2), (6, 1), (8, 1))
   go_to(tab, floor)
-  expect tab.count(css(".latch")) == latches and tab.count(css(".guide ~ * .latch")) == latches
+  expect tab.count(css(".latch")) == count and tab.count(css(".guide ~ * .latch")) == count
 }
 
 test "Bowl that's pressed twice sends one ball" {

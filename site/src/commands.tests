@@ -161,6 +161,18 @@ test "Take back undoes Start over, and then the balls before it" {
   expect tab.is_disabled("Take back")
 }
 
+test "Start over clears the trail, the aim and the remark, and Take back leaves that aim" {
+  tab = open_game()
+  go_to(tab, 3)
+  bowl(tab, 0, 80)
+  expect tab.attribute(css(".trail"), "points") != ""
+  tab.click("Start over")
+  expect tab.attribute(css(".trail"), "points") == "" and aim_shown(tab) == ["straight", "40"]
+  expect remark(tab) == "Press on the plan and drag to aim. Further is harder. Let go to bowl."
+  tab.click("Take back")
+  expect score(tab)[1] == "1 par 4" and aim_shown(tab) == ["straight", "40"]
+}
+
 test "a ball that was rolling at Start over doesn't come back" {
   tab = open_game()
   go_to(tab, 3)

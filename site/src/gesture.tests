@@ -61,6 +61,23 @@ test "a touch that's interrupted bowls nothing" {
   expect aim_shown(tab) == ["straight", "40"] and not is_rolling(tab)
 }
 
+// No page test has a middle button, so test/other_buttons.mjs tries that.
+test "the right mouse button neither aims nor bowls" {
+  tab = open_game()
+  point_at(tab, 330, 300)
+  tab.right_click(css(".stage"))
+  expect aim_shown(tab) == ["straight", "40"] and score(tab)[1] == "0 par 2"
+}
+
+test "a drag is called off when the window loses the focus" {
+  tab = start_drag()
+  tab.hide()
+  tab.show()
+  expect aim_shown(tab) == ["straight", "40"]
+  tab.pointer_up()
+  expect aim_shown(tab) == ["straight", "40"] and score(tab)[1] == "0 par 2"
+}
+
 test "a pinch bowls nothing and puts the aim back, and then one finger bowls" {
   tab = open_phone("/?night=1")
   playing.bowl(tab, 0, 10)

@@ -1,8 +1,9 @@
 import test_tabs { BoundingBox, BrowserTab, becomes_true, css, open_blank_tab, role, wait }
 import ./first_night { whole_night }
 import ./playing {
-  begin_night, bowl, calls, card, close_by, finish_shot, go_to, is_inside, is_rolling, latches,
-  open_game, open_shift, remark, rooms, score, start_shot, takings, title, totals, waste_balls,
+  aim_shown, take_aim, begin_night, bowl, calls, card, close_by, finish_shot, go_to, is_inside,
+  is_rolling, latches, open_game, open_shift, remark, rooms, score, start_shot, takings, title,
+  totals, waste_balls,
 }
 
 with test_tabs
@@ -78,6 +79,30 @@ test "a shift and the ordinary floors keep their own latches" {
   tab.click("Resume shift")
   expect title(tab) == "Floor 3 Latch" and latches(tab) == ["45"] and totals(tab) == [0, 0, 0, 1]
   expect calls(tab) == "102 at 9, 301 at 9, 104 at 9"
+}
+
+test "each ordinary floor has its own aim, and a shift has one that lasts as long as it does" {
+  tab = open_game()
+  take_aim(tab, 12, 30)
+  go_to(tab, 2)
+  expect aim_shown(tab) == ["straight", "40"]
+  go_to(tab, 1)
+  expect aim_shown(tab) == ["12.0° right", "30"]
+
+  begin_night(tab, 1)
+  expect aim_shown(tab) == ["straight", "40"]
+  take_aim(tab, 20, 55)
+  go_to(tab, 3)
+  expect aim_shown(tab) == ["20.0° right", "55"]
+  tab.click("Leave shift")
+  expect title(tab) == "Floor 1 Push" and aim_shown(tab) == ["12.0° right", "30"]
+  tab.click("Resume shift")
+  expect title(tab) == "Floor 3 Latch" and aim_shown(tab) == ["20.0° right", "55"]
+
+  tab.click("Give up")
+  close_by(tab, "Give up the shift")
+  begin_night(tab, 1)
+  expect aim_shown(tab) == ["straight", "40"]
 }
 
 test "an ordinary ball that's rolling waits out the shift, and counts only on its own floor" {
@@ -190,6 +215,30 @@ test "Give up asks first, and then drops the shift and records nothing" {
   expect tab.value("Night") == "1"
   tab.click("Begin shift")
   expect totals(tab) == [0, 0, 0, 0] and not is_rolling(tab)
+}
+
+test "the desk highlights the calls from the floor that the bowler is on" {
+  tab = open_shift()
+  for (floor, callers) in [(1, "102 104"), (3, "301"), (6, "")] {
+    go_to(tab, floor)
+    expect tab.texts(css(".calls .here .caller")).join(" ") == callers
+  }
+}
+
+test "the porter follows a shot, and says what it earned only once the doors are still" {
+  tab = open_shift()
+  start_shot(tab, -39, 50)
+  var said: List<Text> = [remark(tab)]
+  while is_rolling(tab) {
+    wait(100ms)
+    if said.last() != remark(tab) { said.push(remark(tab)) }
+  }
+
+  expect said == [
+    "The ball is on its way…",
+    "The doors are settling…",
+    "Mr Okafor in 102 tips 10 for onion soup. The Colonel in 103 rang.",
+  ]
 }
 
 test "the porter says who rang, what was earned, and who woke at what cost" {

@@ -35,6 +35,23 @@ test "a quiet floor in par earns three stars, which are kept after a reload" {
   expect tab.texts(css("h2")) == ["Floor 2 Swing"] and lift_stars(tab) == [3, 0, 0, 0, 0, 0, 0, 0]
 }
 
+test "the lift reads out each floor's stars, and a reload keeps only the best scores" {
+  tab = open_game()
+  bowl(tab, 1, 62)
+  bowl(tab, -39, 50)
+  tab.press("escape")
+  expect tab.texts(css("[role=tab] .sr-only"))[..2] == ["Push, 3 stars", "Swing, 0 stars"]
+  go_to(tab, 2)
+  bowl(tab, -4, 70)
+  expect score(tab) == ["1 of 2", "1 par 2", "0"]
+
+  tab.reload()
+  expect title(tab) == "Floor 2 Swing" and score(tab) == ["0 of 2", "0 par 2", "0"]
+  go_to(tab, 1)
+  expect score(tab) == ["0 of 2", "0 par 2", "0"]
+  expect tab.texts(css(".best")) == ["Your best here: 2 balls, 0 woken."]
+}
+
 test "a noisy floor over par earns one star, and doesn't replace a better score" {
   tab = open_game()
   serve_first_floor(tab, 80)

@@ -76,6 +76,11 @@ export class Browser {
       .find(it => it.textContent == '${label}').click()`)
   }
 
+  // `type` is "mousePressed" or "mouseReleased", and `x` and `y` are in the window's pixels.
+  mouse(type, button, x, y) {
+    return this.#send('Input.dispatchMouseEvent', { type, button, x, y, clickCount: 1 })
+  }
+
   slide(label, value) {
     return this.read(`Object.assign(document.querySelector('[aria-label=${label}]'), { value: ${value} })
       .dispatchEvent(new Event('input', { bubbles: true }))`)
