@@ -6,6 +6,7 @@ import ./copier { BrowserCopier, Copier }
 import ./duty
 import ./link
 import ./opening
+import ./ordinary
 import ./presses
 import ./session
 import ./views/controls { Controls }
@@ -56,7 +57,7 @@ view Page() {
       </div>
       if duty.shift is some(shift) { <ShiftDesk shift={shift}/> } else { <Desk/> }
     </tabs.Panel>
-    if session.result is some(score) { <Result score={score}/> }
+    if ordinary.result is some(score) { <Result score={score}/> }
     if duty.shift is some(shift) and shift.is_over() and link.refused is none {
       <ShiftCard key={duty.book.serial} shift={shift}/>
     }

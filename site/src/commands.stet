@@ -22,12 +22,10 @@ const all: List<Command<Deed>> = [
 
 fn Deed.is_second_chance(self) -> Bool { self is :take_back | :hint | :start_over }
 
-// A night shift gives no second chances.
+// A night shift ignores second chances, so their keys are neither listed nor taken there.
 pub live available = all.filter(command => not (duty.is_on and command.id.is_second_chance()))
 
 pub fn run(deed: Deed) {
-  if not @available.any(command => command.id == deed) { return }
-
   // A drag that went on would bowl a ball that nobody meant to.
   if deed != :bowl { gesture.call_off() }
   match deed {
@@ -37,9 +35,9 @@ pub fn run(deed: Deed) {
     :harder => nudge(0, 1)
     :softer => nudge(0, -1)
     :call_off => return
-    :take_back => session.take_back()
-    :hint => session.take_hint()
-    :start_over => session.start_over()
+    :take_back => session.make(:take_back)
+    :hint => session.make(:take_hint)
+    :start_over => session.make(:start_over)
   }
 
   if deed.is_second_chance() { resume_play() }
@@ -55,7 +53,8 @@ pub action resume_play() {
 }
 
 fn nudge(degrees: F64, power: F64) {
-  session.set_aim(Aim.nearest(session.aim.degrees + degrees, F64(session.aim.power) + power))
+  aim = Aim.nearest(session.aim.degrees + degrees, F64(session.aim.power) + power)
+  session.make(:set_aim(aim))
 }
 
 // A control that acts on a key by itself keeps that key from the shortcuts.

@@ -3,7 +3,6 @@
 import json { Json }
 import page
 import storage
-import ./ball { Aim }
 import ./logbook { Delivery, Logbook }
 import ./night { Night }
 import ./roster { NightNumber }
@@ -11,6 +10,7 @@ import ./rounds
 import ./shift { Shift }
 import ./sound
 import ./visit { Visit, first_aim }
+import ./way { Move, Showing }
 
 // Where the bowler is. `level` is their floor in the shift that has this serial.
 data Post { is_on_duty: Bool = false, serial: Int = 0, level: Int = 0 }
@@ -36,7 +36,7 @@ live earlier_post = storage.slot("last-post", Post {})
 
 var replay: Replay? = none
 var last_ball: Delivery? = none
-pub var aim = first_aim
+var aim = first_aim
 
 pub live book = @saved.value
 pub live is_on = @post.is_on_duty and @book.shift is not none
@@ -54,7 +54,7 @@ pub live shift: Shift? = if not @is_on {
   @book.shift
 }
 
-pub live level = match @book.shift {
+live level = match @book.shift {
   some(shift) if @post.serial != @book.serial or not shift.levels().has(@post.level) =>
     shift.first_level()
   else => @post.level
@@ -67,10 +67,23 @@ pub live latest_shot: Visit? = if @is_mid_shot or @book.shift?.balls.last() == @
   none
 }
 
-pub live night: Night? = match @shift {
+live night: Night? = match @shift {
   some(_) if @is_mid_shot => @replay?.visit.night
   some(shift) => rounds.floor_of(shift, @level)
   none => none
+}
+
+// This is none while the bowler is on the ordinary floors.
+pub live showing: Showing? = if @night is some(night) {
+  Showing {
+    level: @level,
+    night,
+    aim: @aim,
+    trail: @latest_shot?.trail else [],
+    events: @latest_shot?.events else [],
+  }
+} else {
+  none
 }
 
 pub fn take_first_post() {
@@ -120,13 +133,18 @@ pub fn leave() { take_post(false, @level) }
 
 pub fn drop_shift(serial: Int) { @saved.change(it => it.drop_shift(serial)) }
 
-pub fn ride_to(wanted: Int) {
-  if not @is_mid_shot and wanted != @level { take_post(true, wanted) }
+pub fn make(move: Move) {
+  match move {
+    :ride_to(wanted) => if not @is_mid_shot and wanted != @level { take_post(true, wanted) }
+    :set_aim(wanted) => @aim = wanted
+    :bowl => bowl()
+    :advance(steps) => advance(steps)
+    // A night shift gives no second chances.
+    :take_back | :take_hint | :start_over => return
+  }
 }
 
-pub fn set_aim(wanted: Aim) { @aim = wanted }
-
-pub fn bowl() {
+fn bowl() {
   if @is_mid_shot { return }
   ball = Delivery { id: page.uuid(), serial: @book.serial, level: @level, aim: @aim }
 
@@ -153,6 +171,6 @@ fn defend_last_ball() {
   if @book.can_enter(ball) { @saved.change(it => it.enter(ball)) }
 }
 
-pub fn advance(steps: Int) {
+fn advance(steps: Int) {
   if edit @replay is some(replay) { sound.play(replay.visit.advance_aloud(steps)) }
 }

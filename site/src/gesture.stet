@@ -28,7 +28,7 @@ pub fn follow(event: PointerEvent) {
   if held.pointer != event.id { return }
   offset = place_on_plan(event) - session.floor.plan.start
   @drag = Drag { ..held, is_on_mat: offset.length() < mat_radius }
-  session.set_aim(Aim.nearest(offset.degrees(), offset.length() / reach_per_point))
+  session.make(:set_aim(Aim.nearest(offset.degrees(), offset.length() / reach_per_point)))
 }
 
 pub fn release(event: PointerEvent) {
@@ -40,11 +40,11 @@ pub fn release(event: PointerEvent) {
 pub fn bowl() {
   if @is_calling_off { return call_off() }
   @drag = none
-  session.bowl()
+  session.make(:bowl)
 }
 
 pub fn call_off() {
-  if @drag.take() is some(held) { session.set_aim(held.aim_before) }
+  if @drag.take() is some(held) { session.make(:set_aim(held.aim_before)) }
 }
 
 // A finger is primary only if no other was on the screen when it landed. Any other calls the shot

@@ -2,8 +2,8 @@
 // only a moment after the page has loaded, so nothing is shown or decided until then.
 import page { Storage }
 import ./duty
+import ./ordinary
 import ./progress
-import ./session
 
 pub var is_done = false
 
@@ -12,7 +12,7 @@ task open_game {
   _ = await Storage.get_file("opening")
 
   progress.keep_earlier_scores()
-  session.visit_floor(progress.first_unfinished())
+  ordinary.make(:ride_to(progress.first_unfinished()))
   duty.take_first_post()
   @is_done = true
 }

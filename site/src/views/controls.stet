@@ -22,7 +22,7 @@ pub view Controls() {
         max={widest_angle}
         step="0.5"
         value={F64(@aim.degrees)}
-        on.input={session.set_aim(Aim.nearest(value, F64(@aim.power)))}
+        on.input={session.make(:set_aim(Aim.nearest(value, F64(@aim.power))))}
       />
     </label>
     <label on.keydown={commands.keep_arrows(event)}>
@@ -33,7 +33,7 @@ pub view Controls() {
         min={least_power}
         max="100"
         value={F64(@aim.power)}
-        on.input={session.set_aim(Aim.nearest(@aim.degrees, value))}
+        on.input={session.make(:set_aim(Aim.nearest(@aim.degrees, value)))}
       />
     </label>
     // A disabled button would lose the focus at every shot.

@@ -2,6 +2,7 @@
 import icons { Icon }
 import ../commands
 import ../ledger { Entry, Status }
+import ../ordinary
 import ../progress
 import ../session
 import ./rooms { dish_icon, status_class }
@@ -10,7 +11,7 @@ pub view Desk() {
   live ledger = session.night.ledger
 
   <aside aria-label="Ledger">
-    <Remark words={session.visit.remark()}/>
+    <Remark words={ordinary.visit.remark()}/>
     <Tools/>
     <dl>
       <div>
@@ -39,10 +40,10 @@ pub view Remark(words: Str) {
 
 view Tools() {
   <div class="tools" on.keydown={commands.keep_space(event)}>
-    <button disabled={not session.visit.can_take_back()} on.click={commands.run(:take_back)}>
+    <button disabled={not ordinary.visit.can_take_back()} on.click={commands.run(:take_back)}>
       <Icon name={icons.undo_2}/>"Take back"
     </button>
-    <button disabled={not session.visit.can_start_over()} on.click={commands.run(:start_over)}>
+    <button disabled={not ordinary.visit.can_start_over()} on.click={commands.run(:start_over)}>
       <Icon name={icons.rotate_ccw}/>"Start over"
     </button>
     <button disabled={not session.can_bowl} on.click={commands.run(:hint)}>

@@ -21,7 +21,7 @@ pub view Lift() {
     selected={session.level}
     on.select={
       gesture.call_off()
-      session.go_to(value)
+      session.make(:ride_to(value))
     }
     on.mouseup={commands.resume_play()}
     on.keydown={commands.keep_arrows(event)}

@@ -3,6 +3,7 @@ import icons { Icon }
 import widgets/dialog
 import ../commands
 import ../floors { floors }
+import ../ordinary
 import ../progress
 import ../score { Score }
 import ../session
@@ -17,7 +18,7 @@ pub view Result(score: Score) {
   live par = session.floor.par()
   live is_top = session.level + 1 == floors.size
 
-  <dialog.Dialog class="result" aria-label="Floor finished" on.close={session.dismiss_result()}>
+  <dialog.Dialog class="result" aria-label="Floor finished" on.close={ordinary.dismiss_result()}>
     <p class="floor">"Floor {session.level + 1} · {session.floor.title}"</p>
     <h2>{verdict(score.stars(@par))}</h2>
     <ul>
@@ -40,19 +41,15 @@ pub view Result(score: Score) {
     <p class="total">"You have {progress.stars.sum()} of the hotel's {floors.size * 3} stars."</p>
     <footer>
       <button on.click={commands.run(:start_over)}>"Play again"</button>
-      if @is_top {
-        <button class="primary" autofocus on.click={ride_to(0)}>"Back to floor 1"</button>
-      } else {
-        <button class="primary" autofocus on.click={ride_to(session.level + 1)}>
-          "Next floor"
-        </button>
-      }
+      <button class="primary" autofocus on.click={play_next_floor()}>
+        if @is_top { "Back to floor 1" } else { "Next floor" }
+      </button>
     </footer>
   </dialog.Dialog>
 }
 
-fn ride_to(level: Int) {
-  session.go_to(level)
+fn play_next_floor() {
+  session.make(:ride_to((session.level + 1) % floors.size))
   commands.resume_play()
 }
 

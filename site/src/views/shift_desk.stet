@@ -58,7 +58,7 @@ action give_up() {
 view WaitingCall(call: Call) {
   room = roster.room(call.room)
 
-  <li class.here={roster.level_of(call.room) == duty.level}>
+  <li class.here={roster.level_of(call.room) == session.level}>
     <Icon name={dish_icon(roster.dish_for(room))}/>
     <b class="caller">"{call.room}"</b>
     <span class="name">" {room.guest} "</span>
