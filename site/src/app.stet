@@ -1,6 +1,7 @@
 import widgets/dialog
 import widgets/shortcuts
 import widgets/tabs
+import ./bookkeeper
 import ./commands
 import ./copier { BrowserCopier, Copier }
 import ./duty
@@ -59,7 +60,7 @@ view Page() {
     </tabs.Panel>
     if ordinary.result is some(score) { <Result score={score}/> }
     if duty.shift is some(shift) and shift.is_over() and link.refused is none {
-      <ShiftCard key={duty.book.serial} shift={shift}/>
+      <ShiftCard key={bookkeeper.book.serial} shift={shift}/>
     }
     <dialog.ConfirmDialog/>
   </main>

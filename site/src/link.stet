@@ -2,6 +2,7 @@
 import browser
 import router
 import widgets/dialog
+import ./bookkeeper
 import ./commands
 import ./duty
 import ./opening
@@ -38,8 +39,8 @@ pub action open(night: NightNumber) {
   skip if running
 
   while not duty.open_night(night) {
-    serial = duty.book.serial
-    under_way = duty.book.shift?.night else panic("only a shift can be in the way")
+    serial = bookkeeper.book.serial
+    under_way = bookkeeper.book.shift?.night else panic("only a shift can be in the way")
     is_sure = await dialog.confirm(
       "Give up night {under_way} for night {night}?",
       detail: "Your shift on night {under_way} isn't over. If you give it up, its takings won't be recorded.",

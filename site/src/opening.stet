@@ -1,8 +1,8 @@
 // Opens the game where the bowler left it. After a browser is killed, its latest saves come back
 // only a moment after the page has loaded, so nothing is shown or decided until then.
 import page { Storage }
-import ./duty
 import ./ordinary
+import ./post
 import ./progress
 
 pub var is_done = false
@@ -13,6 +13,6 @@ task open_game {
 
   progress.keep_earlier_scores()
   ordinary.make(:ride_to(progress.first_unfinished()))
-  duty.take_first_post()
+  post.restore()
   @is_done = true
 }

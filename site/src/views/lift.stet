@@ -5,12 +5,13 @@ import ../duty
 import ../gesture
 import ../floors { floors }
 import ../progress
+import ../replay
 import ../session
 
 // A click or a tap ends in a mouseup, and a key doesn't, so someone who tabs here keeps the focus.
 pub view Lift() {
   live levels = duty.shift?.levels() else List.filled_by(floors.size, level => level)
-  live is_held = duty.is_on and duty.is_mid_shot
+  live is_held = duty.is_on and replay.is_playing
 
   <tabs.Tabs
     id="floors"

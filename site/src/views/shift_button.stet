@@ -1,6 +1,7 @@
 // The way into the night shift, and out again.
 import icons { Icon }
 import widgets/dialog
+import ../bookkeeper
 import ../commands
 import ../duty
 import ../gesture
@@ -14,7 +15,7 @@ pub view ShiftButton() {
 
   fn press() {
     gesture.call_off()
-    if duty.book.shift is none {
+    if bookkeeper.book.shift is none {
       @is_asking = true
       return
     }
@@ -33,7 +34,7 @@ pub view ShiftButton() {
     <Icon name={if duty.is_on { icons.door_open } else { icons.moon_star }}/>
     if duty.is_on {
       "Leave shift"
-    } else if duty.book.shift is none {
+    } else if bookkeeper.book.shift is none {
       "Night shift"
     } else {
       "Resume shift"
@@ -43,7 +44,7 @@ pub view ShiftButton() {
 }
 
 view NightPicker(on.close) {
-  var typed = link.refused else "{duty.book.lowest_unfinished()}"
+  var typed = link.refused else "{bookkeeper.book.lowest_unfinished()}"
   var refusal: Text? = if link.refused is not none { out_of_range } else { none }
 
   fn begin() {

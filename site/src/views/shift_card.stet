@@ -1,5 +1,6 @@
 // The card that's shown once all of a shift's calls have ended.
 import widgets/dialog
+import ../bookkeeper
 import ../commands
 import ../copier { Copier }
 import ../duty
@@ -25,7 +26,7 @@ pub view ShiftCard(shift: Shift) {
     <h2>"Night {shift.night} is over"</h2>
     <p class="sum">"Takings of " <b>{signed(shift.takings())}</b></p>
     <Totals shift={shift}/>
-    if duty.book.best.get(shift.night) is some(best) {
+    if bookkeeper.book.best.get(shift.night) is some(best) {
       <p class="best">"Your best on this night is {signed(best)}."</p>
     }
     <footer>
@@ -56,6 +57,6 @@ fn begin(night: NightNumber) {
 }
 
 fn close() {
-  duty.drop_shift(duty.book.serial)
+  bookkeeper.drop_shift(bookkeeper.book.serial)
   commands.resume_play()
 }

@@ -1,9 +1,10 @@
 // The porter's desk during a night shift, with the waiting calls and the totals.
 import icons { Icon }
 import widgets/dialog
+import ../bookkeeper
 import ../commands
-import ../duty
 import ../remarks { shift_remark }
+import ../replay
 import ../roster
 import ../session
 import ../shift { Call, Shift }
@@ -25,10 +26,10 @@ pub view ShiftDesk(shift: Shift) {
       </ul>
     </div>
     <div class="counter">
-      <Remark words={shift_remark(shift, session.night, duty.latest_shot?.events)}/>
+      <Remark words={shift_remark(shift, session.night, replay.shot?.events)}/>
       <Totals shift={shift}/>
       <button
-        disabled={not duty.book.is_under_way()}
+        disabled={not bookkeeper.book.is_under_way()}
         on.click={give_up()}
         on.keydown={commands.keep_space(event)}
       >
@@ -42,7 +43,7 @@ action give_up() {
   skip if running
 
   // Another tab may finish or replace the shift while the question is up.
-  serial = duty.book.serial
+  serial = bookkeeper.book.serial
   is_sure = await dialog.confirm(
     "Give up this shift?",
     detail: "Its takings won't be recorded.",
@@ -51,7 +52,7 @@ action give_up() {
     is_destructive: true,
   )
 
-  if is_sure and duty.book.is_under_way() { duty.drop_shift(serial) }
+  if is_sure and bookkeeper.book.is_under_way() { bookkeeper.drop_shift(serial) }
   commands.resume_play()
 }
 
