@@ -2,12 +2,14 @@ import widgets/dialog
 import widgets/shortcuts
 import widgets/tabs
 import ./bookkeeper
+import ./changeover
 import ./commands
 import ./copier { BrowserCopier, Copier }
 import ./duty
 import ./link
 import ./opening
 import ./ordinary
+import ./picker
 import ./presses
 import ./session
 import ./views/controls { Controls }
@@ -21,6 +23,15 @@ import ./views/shift_desk { ShiftDesk }
 import ./views/toolbar { Toolbar }
 
 with Copier = BrowserCopier {}
+
+// Nothing on the page begins or drops a shift except by way of changeover.stet.
+claim never uses bookkeeper.drop_shift except [changeover.give_up, changeover.close_card]
+
+claim never uses bookkeeper.begin except [
+  changeover.begin_from_picker,
+  changeover.begin_from_card,
+  changeover.follow_link,
+]
 
 view Page() {
   var listener = shortcuts.Listener()
@@ -59,8 +70,9 @@ view Page() {
       if duty.shift is some(shift) { <ShiftDesk shift={shift}/> } else { <Desk/> }
     </tabs.Panel>
     if ordinary.result is some(score) { <Result score={score}/> }
-    if duty.shift is some(shift) and shift.is_over() and link.refused is none {
-      <ShiftCard key={bookkeeper.book.serial} shift={shift}/>
+    // A refused link opens the picker over any shift, and the card waits its turn.
+    if changeover.card is some(card) and picker.shown is none {
+      <ShiftCard key={card.id} shift={card.shift}/>
     }
     <dialog.ConfirmDialog/>
   </main>

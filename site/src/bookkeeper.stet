@@ -1,4 +1,5 @@
-// Keeps the logbook in the browser's storage, where every tab shares it.
+// Keeps the logbook in the browser's storage, where every tab shares it. When a shift may begin
+// or be dropped is for changeover.stet to say.
 import storage
 import ./logbook { Delivery, Logbook }
 import ./roster { NightNumber }

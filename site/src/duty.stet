@@ -1,11 +1,10 @@
-// The night shift, as this tab plays it.
+// The night shift, as this tab plays it. How one begins and ends is in changeover.stet.
 import page
 import ./bookkeeper
 import ./logbook { Delivery }
 import ./night { Night }
 import ./post
 import ./replay
-import ./roster { NightNumber }
 import ./rounds
 import ./shift { Shift }
 import ./visit { first_aim }
@@ -59,24 +58,10 @@ fn bowl() {
   if bookkeeper.enter(ball) is some(before) { replay.start(ball, before) }
 }
 
-// Returns false if a shift is under way, other than the one whose serial is `giving_up`.
-pub fn begin(number: NightNumber, giving_up: Int? = none) -> Bool {
-  if not bookkeeper.begin(number, giving_up) { return false }
+// Goes into a shift that this tab has just begun.
+pub fn start_afresh() {
   @aim = first_aim
   resume()
-  true
-}
-
-// Goes into this night's shift, as its link does. Returns false if another night's is under way.
-pub fn open_night(number: NightNumber) -> Bool {
-  // A reload opens the link again, so this night's shift goes on, even if only its card is left.
-  if bookkeeper.book.shift?.night != number and not bookkeeper.book.is_under_way() {
-    _ = begin(number)
-  }
-
-  if bookkeeper.book.shift?.night != number { return false }
-  resume()
-  true
 }
 
 pub fn resume() { take_post(post.level) }

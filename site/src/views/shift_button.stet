@@ -5,28 +5,13 @@ import ../bookkeeper
 import ../commands
 import ../duty
 import ../gesture
-import ../link
-import ../roster { last_night }
-
-const out_of_range = "A night is a whole number from 1 to {last_night}."
+import ../picker { Picker }
 
 pub view ShiftButton() {
-  var is_asking = false
-
   fn press() {
     gesture.call_off()
-    if bookkeeper.book.shift is none {
-      @is_asking = true
-      return
-    }
-
+    if bookkeeper.book.shift is none { return picker.open() }
     if duty.is_on { duty.leave() } else { duty.resume() }
-    commands.resume_play()
-  }
-
-  fn stop_asking() {
-    @is_asking = false
-    link.forget()
     commands.resume_play()
   }
 
@@ -40,32 +25,14 @@ pub view ShiftButton() {
       "Resume shift"
     }
   </button>
-  if @is_asking or link.refused is not none { <NightPicker on.close={stop_asking()}/> }
+  if picker.shown is some(shown) { <NightPicker shown={shown}/> }
 }
 
-view NightPicker(on.close) {
-  var typed = link.refused else "{bookkeeper.book.lowest_unfinished()}"
-  var refusal: Text? = if link.refused is not none { out_of_range } else { none }
+view NightPicker(shown: Picker) {
+  var typed = shown.offered
 
-  fn begin() {
-    night = roster.parse_night(@typed) else {
-      @refusal = out_of_range
-      return
-    }
-
-    if duty.begin(night) { return on.close() }
-
-    // A link can open the picker during a shift, and the night that's typed then stands for it.
-    if link.refused is not none {
-      link.open(night)
-      return on.close()
-    }
-
-    @refusal = "Another tab has begun a shift. Finish that one or give it up first."
-  }
-
-  <dialog.Dialog class="picker" aria-label="Choose a night" on.close={on.close()}>
-    <form on.submit={begin()}>
+  <dialog.Dialog class="picker" aria-label="Choose a night" on.close={picker.close()}>
+    <form on.submit={picker.submit(@typed)}>
       <h2>"The night shift"</h2>
       <p>
         "Ten calls come from three floors. Their tips fall with every ball, and no ball can be taken back."
@@ -76,13 +43,13 @@ view NightPicker(on.close) {
           inputmode="numeric"
           autocomplete="off"
           autofocus
-          aria-invalid={@refusal is not none}
+          aria-invalid={shown.refusal is not none}
           value={edit @typed}
         />
       </label>
-      if @refusal is some(refusal) { <p class="refusal" role="alert">{refusal}</p> }
+      if shown.refusal is some(refusal) { <p class="refusal" role="alert">{refusal}</p> }
       <footer>
-        <button type="button" on.click={on.close()}>"Cancel"</button>
+        <button type="button" on.click={picker.close()}>"Cancel"</button>
         <button class="primary">"Begin shift"</button>
       </footer>
     </form>

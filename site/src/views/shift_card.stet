@@ -1,9 +1,8 @@
 // The card that's shown once all of a shift's calls have ended.
 import widgets/dialog
 import ../bookkeeper
-import ../commands
+import ../changeover
 import ../copier { Copier }
-import ../duty
 import ../link
 import ../roster { NightNumber }
 import ../shift { Shift }
@@ -22,7 +21,7 @@ pub view ShiftCard(shift: Shift) {
     @sharing = if await Copier.write(text) is :copied { :copied } else { :refused(text) }
   }
 
-  <dialog.Dialog class="ending" aria-label="Shift finished" on.close={close()}>
+  <dialog.Dialog class="ending" aria-label="Shift finished" on.close={changeover.close_card()}>
     <h2>"Night {shift.night} is over"</h2>
     <p class="sum">"Takings of " <b>{signed(shift.takings())}</b></p>
     <Totals shift={shift}/>
@@ -30,12 +29,14 @@ pub view ShiftCard(shift: Shift) {
       <p class="best">"Your best on this night is {signed(best)}."</p>
     }
     <footer>
-      <button on.click={begin(shift.night)}>"Same night again"</button>
+      <button on.click={changeover.begin_from_card(shift.night)}>"Same night again"</button>
       if NightNumber.of(shift.night + 1) is some(next) {
-        <button class="primary" autofocus on.click={begin(next)}>"Next night"</button>
+        <button class="primary" autofocus on.click={changeover.begin_from_card(next)}>
+          "Next night"
+        </button>
       }
       <button on.click={share()}>"Share"</button>
-      <button class="ghost" on.click={close()}>"Back to the floors"</button>
+      <button class="ghost" on.click={changeover.close_card()}>"Back to the floors"</button>
     </footer>
     <div role="status">
       match @sharing {
@@ -48,15 +49,4 @@ pub view ShiftCard(shift: Shift) {
       }
     </div>
   </dialog.Dialog>
-}
-
-// If another tab has begun a shift meanwhile, this one joins it.
-fn begin(night: NightNumber) {
-  _ = duty.begin(night)
-  commands.resume_play()
-}
-
-fn close() {
-  bookkeeper.drop_shift(bookkeeper.book.serial)
-  commands.resume_play()
 }

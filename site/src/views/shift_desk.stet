@@ -1,7 +1,6 @@
 // The porter's desk during a night shift, with the waiting calls and the totals.
 import icons { Icon }
-import widgets/dialog
-import ../bookkeeper
+import ../changeover
 import ../commands
 import ../remarks { shift_remark }
 import ../replay
@@ -29,31 +28,14 @@ pub view ShiftDesk(shift: Shift) {
       <Remark words={shift_remark(shift, session.night, replay.shot?.events)}/>
       <Totals shift={shift}/>
       <button
-        disabled={not bookkeeper.book.is_under_way()}
-        on.click={give_up()}
+        disabled={not changeover.can_give_up}
+        on.click={changeover.give_up()}
         on.keydown={commands.keep_space(event)}
       >
         <Icon name={icons.flag}/>"Give up"
       </button>
     </div>
   </aside>
-}
-
-action give_up() {
-  skip if running
-
-  // Another tab may finish or replace the shift while the question is up.
-  serial = bookkeeper.book.serial
-  is_sure = await dialog.confirm(
-    "Give up this shift?",
-    detail: "Its takings won't be recorded.",
-    accept: "Give up the shift",
-    decline: "Keep playing",
-    is_destructive: true,
-  )
-
-  if is_sure and bookkeeper.book.is_under_way() { bookkeeper.drop_shift(serial) }
-  commands.resume_play()
 }
 
 view WaitingCall(call: Call) {
