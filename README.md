@@ -46,7 +46,7 @@ These are tested, and not proved: every shot ends; a ball passes through no wall
 - Take back undoes Start over, and then goes on through the earlier balls. It only ever returns a floor to a state that it was in. A ball that was still rolling doesn't come back. One that had stopped or reached a rug does, and its doors go on settling. A finished floor comes back without its card. With no ball bowled, Start over does nothing.
 - The porter says that he has lined up a shot only while the angle and the power are the hint's, and otherwise what he said before the hint. A ball, Take back or Start over ends the hint.
 - After a click on the lift or on Sound, and whenever the help closes, the arrows aim and Space bowls. Someone who tabs to a control gets that control's keys.
-- On an upright phone of 320 by 568 or more, every floor shows its whole plan without scrolling. On a short one, the floor's tip goes below the controls.
+- On an upright phone of 320 by 568 or more, every floor shows its whole plan without scrolling. On a short one, the floor's advice goes below the controls.
 - The sound never adds up to more than full volume. Notes that would pass it are turned down as they start, and any others are played as they are.
 - Best scores and the sound switch are saved. A score is saved as soon as the last room is served, and counts anyone whom that shot has yet to wake. It outlasts a browser that's killed, and so do scores that an earlier version saved, once this one has opened. A floor in progress lasts until the page is reloaded.
 
@@ -134,6 +134,6 @@ A press never also bowls a ball, or closes a card that came after it. Nothing is
 
 ## The code
 
-It's all in site/src, apart from the scripts in test/, which are for Node. The rules have no vars or views: door, ball, ledger, night, visit, score and mixer, and for the night shift, roster, shift, rounds and logbook. In the code, a Night is one floor in play, and a Shift is the books of a whole night shift. The terms that the night's claims use are in night_terms, and watching.tests follows a shot step by step, apart from the code for collisions. The floors are in lower_floors and upper_floors, each with a route that sets its par and supplies its hints. The page's state is in opening, session, duty (for the shift), link (for the address), gesture, presses and progress, and its drawing is in views/.
+It's all in site/src, apart from the scripts in test/, which are for Node. The rules have no vars or views: door, ball, ledger, alley, visit, score and mixer, and for the night shift, roster, shift, rounds and logbook. An Alley is one floor in play. The terms that its claims use are in alley_terms, and watching.tests follows a shot step by step, apart from the code for collisions. The floors are in lower_floors and upper_floors, each with a route that sets its par and supplies its hints. The page's state is in opening, session, duty (for the shift), link (for the address), gesture, presses and progress, and its drawing is in views/.
 
 The page uses Stet's look, icons, dialog, tabs, tooltips, shortcuts and undo. It leaves three parts that might have fitted. The ledger and the waiting calls are short lists with nothing to sort or filter, so neither is a data_table. The plan isn't zoomable, because a drag on it aims. And the porter's remark isn't a toast, because it has to stay while the next shot is aimed. Nor is "Copied.", which belongs on the card.

@@ -42,10 +42,10 @@ h2 small { display: block; font: 600 0.75rem var(--font-sans); letter-spacing: 0
   .on-duty .briefing { display: flex; flex-direction: column; gap: 0.4rem }
 }
 
-/* On a short phone the tip goes below the controls, so that the plan has the rest of the screen. */
+/* On a short phone the floor's advice goes below the controls, so that the plan has the rest of the screen. */
 @media (orientation: portrait) and (max-height: 44rem) {
-  .floor { grid-template-areas: "title" "lane" "tip" "desk"; grid-template-rows: none }
+  .floor { grid-template-areas: "title" "lane" "advice" "desk"; grid-template-rows: none }
   .briefing { display: contents }
   .title { grid-area: title }
-  .briefing p { grid-area: tip }
+  .briefing p { grid-area: advice }
 }

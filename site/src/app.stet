@@ -61,7 +61,7 @@ view Page() {
           <h2><small>"Floor {session.level + 1}"</small> " {session.floor.title}"</h2>
           <ShiftButton/>
         </div>
-        <p>{session.floor.tip}</p>
+        <p>{session.floor.advice}</p>
       </div>
       <div class="lane">
         <FloorPlan/>

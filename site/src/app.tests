@@ -3,7 +3,7 @@ import test_tabs { BoundingBox, BrowserTab, becomes_true, css, open_blank_tab, o
 import ./door { Door }
 import ./floors { floors }
 import ./geometry { Area, area }
-import ./night { Event, Night }
+import ./alley { Event, Alley }
 import ./views/svg
 import ./playing {
   aim_shown, bowl, finish_shot, go_to, is_inside, latches, open_game, remark, rooms, score,
@@ -132,26 +132,26 @@ test "all through a shot, every door is drawn at the angle that the rules give i
   tab = open_game()
   tab.set_frame_rate(10)
   go_to(tab, level + 1)
-  var night = Night(floors[level].plan), events = List<Event>()
+  var alley = Alley(floors[level].plan), events = List<Event>()
   for aim in floors[level].route {
     take_aim(tab, aim.degrees, aim.power)
     tab.click("Bowl")
-    night.bowl(aim)
-    while night.phase == :rolling {
+    alley.bowl(aim)
+    while alley.phase == :rolling {
       wait(100ms)
       if tab.count(css(".ball.spent")) == 1 { break }
 
       // The ball's place tells which step of the shot is showing.
       shown = tab.attribute(css(".ball"), "transform")
-      while shown != svg.translate(night.ball.place) or not are_drawn(tab, night.doors) {
-        expect night.phase == :rolling
-        night.step(edit events)
+      while shown != svg.translate(alley.ball.place) or not are_drawn(tab, alley.doors) {
+        expect alley.phase == :rolling
+        alley.step(edit events)
       }
     }
 
-    _ = night.play_out()
+    _ = alley.play_out()
     finish_shot(tab)
-    expect are_drawn(tab, night.doors)
+    expect are_drawn(tab, alley.doors)
   }
 }
 

@@ -2,7 +2,7 @@
 import page
 import ./bookkeeper
 import ./logbook { Delivery }
-import ./night { Night }
+import ./alley { Alley }
 import ./post
 import ./replay
 import ./rounds
@@ -23,17 +23,17 @@ pub live shift: Shift? = if not @is_on {
   bookkeeper.book.shift
 }
 
-live night: Night? = match @shift {
-  some(_) if replay.is_playing => replay.shot?.night
+live alley: Alley? = match @shift {
+  some(_) if replay.is_playing => replay.shot?.alley
   some(shift) => rounds.floor_of(shift, post.level)
   none => none
 }
 
 // This is none while the bowler is on the ordinary floors.
-pub live showing: Showing? = if @night is some(night) {
+pub live showing: Showing? = if @alley is some(alley) {
   Showing {
     level: post.level,
-    night,
+    alley,
     aim: @aim,
     trail: replay.shot?.trail else [],
     events: replay.shot?.events else [],

@@ -7,7 +7,7 @@ import ./plan { Dish, Plan, Room }
 
 pub data Floor {
   title: Text,
-  tip: Text,
+  advice: Text,
   plan: Plan,
   // These shots serve every room, and wake nobody.
   route: List<Aim>,

@@ -1,7 +1,7 @@
 import math { pi }
 import ./door { Fitting }
 import ./geometry { Line, edges }
-import ./night { Event, Night }
+import ./alley { Event, Alley }
 import ./watching { crosses, gap, watch_shot }
 
 type Level = Int where 0 <= it < 8
@@ -17,9 +17,9 @@ test "every cord leads to a door that's on its floor" {
 }
 
 fn is_clean_run(floor: Floor, shots: [Aim]) -> Bool {
-  var night = Night(floor.plan)
-  for aim in shots { _ = night.play(aim) }
-  night.is_over() and night.balls_bowled == floor.par() and night.ledger.woken() == 0
+  var alley = Alley(floor.plan)
+  for aim in shots { _ = alley.play(aim) }
+  alley.is_over() and alley.balls_bowled == floor.par() and alley.ledger.woken() == 0
 }
 
 test "every floor can be served in par without waking anyone, even by a hand that shakes" {
@@ -33,36 +33,36 @@ test "with the cords cut, no shot gets into a room that has a pull door" {
   plan = floors[level].plan
   uncorded = Plan { ..plan, doors: plan.doors.map(fitting => Fitting { ..fitting, cord: none }) }
   for degrees in -70..=70 by 2 {
-    var night = Night(uncorded)
-    _ = night.play(shot(F64(degrees), 100))
-    expect night.ledger.entries[room].status == :waiting
+    var alley = Alley(uncorded)
+    _ = alley.play(shot(F64(degrees), 100))
+    expect alley.ledger.entries[room].status == :waiting
   }
 }
 
 test "every shot ends, and passes no wall, door or palm" (level: Level, first: Aim, second: Aim) {
-  var night = Night(floors[level].plan)
-  _ = watch_shot(edit night, first)
-  _ = watch_shot(edit night, second)
+  var alley = Alley(floors[level].plan)
+  _ = watch_shot(edit alley, first)
+  _ = watch_shot(edit alley, second)
 }
 
 test "nor does the hardest shot at any angle" {
-  var night = Night(floors[each(0..8)].plan)
+  var alley = Alley(floors[each(0..8)].plan)
   for degrees in -69..=69 by 3 {
-    if night.is_over() { night = Night(night.plan) }
-    _ = watch_shot(edit night, shot(F64(degrees), 100))
+    if alley.is_over() { alley = Alley(alley.plan) }
+    _ = watch_shot(edit alley, shot(F64(degrees), 100))
   }
 }
 
 // Random shots seldom break a latch, so this starts with the shots that do.
 test "nor does a shot that meets a latched door which has fallen open" {
   (level, shots) = each((2, 3), (5, 1), (7, 1))
-  var opened = Night(floors[level].plan), knocks = 0
+  var opened = Alley(floors[level].plan), knocks = 0
   for aim in floors[level].route[..shots] { _ = opened.play(aim) }
   expect not opened.doors.any(door => door.is_latched)
 
   for degrees in -69..=69 by 3 {
-    var night = copy opened
-    events = watch_shot(edit night, shot(F64(degrees), 85))
+    var alley = copy opened
+    events = watch_shot(edit alley, shot(F64(degrees), 85))
     knocks += events.count(event => event is :knock(door, _) and opened.doors[door].has_given())
   }
 
@@ -70,20 +70,20 @@ test "nor does a shot that meets a latched door which has fallen open" {
 }
 
 test "nor does a shot into a revolving door" {
-  var night = Night(floors[each(4, 7)].plan)
+  var alley = Alley(floors[each(4, 7)].plan)
   for degrees in -20..=20 {
-    if night.is_over() { night = Night(night.plan) }
-    _ = watch_shot(edit night, shot(F64(degrees), 70 + degrees))
+    if alley.is_over() { alley = Alley(alley.plan) }
+    _ = watch_shot(edit alley, shot(F64(degrees), 70 + degrees))
   }
 }
 
 test "a cord that's tugged opens its door for all to see, however soft or glancing the hit" {
-  start = Night(floors[each(3, 6, 7)].plan)
+  start = Alley(floors[each(3, 6, 7)].plan)
   var tugs = 0
   for degrees in -22..=14 by 2 {
     for power in 30..=66 by 4 {
-      var night = copy start
-      tugs += watch_shot(edit night, shot(F64(degrees), power)).count(event => event is :tug(_))
+      var alley = copy start
+      tugs += watch_shot(edit alley, shot(F64(degrees), power)).count(event => event is :tug(_))
     }
   }
 
@@ -146,16 +146,16 @@ test "no two doors on a floor can meet, at any angles that they can reach" {
 // Of all aims, 2,108 once served 801 and 557 served 802, and the owner wants at least half as many.
 test "floor 8's pink doors leave plenty of aims that serve their rooms" {
   set_time_limit(180s)
-  start = Night(floors[7].plan)
+  start = Alley(floors[7].plan)
   var serving_801 = 0, serving_802 = 0
   for power in reverse 10..=100 {
     if serving_801 >= 1054 and serving_802 >= 279 { break }
     for halves in -140..=140 {
-      var night = copy start, events = List<Event>()
-      night.bowl(shot(F64(halves) / 2.0, power))
-      while night.phase == :rolling { night.step(edit events) }
-      if night.ledger.entries[0].status != :waiting { serving_801 += 1 }
-      if night.ledger.entries[1].status != :waiting { serving_802 += 1 }
+      var alley = copy start, events = List<Event>()
+      alley.bowl(shot(F64(halves) / 2.0, power))
+      while alley.phase == :rolling { alley.step(edit events) }
+      if alley.ledger.entries[0].status != :waiting { serving_801 += 1 }
+      if alley.ledger.entries[1].status != :waiting { serving_802 += 1 }
     }
   }
 
@@ -163,11 +163,11 @@ test "floor 8's pink doors leave plenty of aims that serve their rooms" {
 }
 
 test "floor 8's pink doors don't cross when one ball pulls both cords" {
-  var night = Night(floors[7].plan), events = List<Event>()
-  night.bowl(shot(2, 100))
-  while night.phase != :ready {
-    night.step(edit events)
-    expect not crosses(night.doors[0].leaf(0), night.doors[2].leaf(0))
+  var alley = Alley(floors[7].plan), events = List<Event>()
+  alley.bowl(shot(2, 100))
+  while alley.phase != :ready {
+    alley.step(edit events)
+    expect not crosses(alley.doors[0].leaf(0), alley.doors[2].leaf(0))
   }
 
   expect events.has(:tug(0)) and events.has(:tug(2))

@@ -1,7 +1,7 @@
 // What the bowler can see of a shot before taking it.
 import ./ball { Aim }
 import ./geometry { Vector }
-import ./night { Event, Night }
+import ./alley { Event, Alley }
 
 // The rest of the shot is left to the bowler's judgment.
 const sight_past_contact = 170.0
@@ -12,16 +12,16 @@ pub data LatchKnock { door: Int, impact: Int, gives: Bool }
 // `latch_knock` is the blow that a latch will take, if that's the first thing the ball meets.
 pub data Forecast { path: List<Vector> = [], latch_knock: LatchKnock? = none }
 
-// This plays the shot on a copy of the night, so it can't disagree with the real one.
-pub fn forecast(take night: Night, aim: Aim) -> Forecast {
-  if not night.can_bowl() { return Forecast {} }
-  var path: List<Vector> = [night.ball.place]
+// This plays the shot on a copy of the alley, so it can't disagree with the real one.
+pub fn forecast(take alley: Alley, aim: Aim) -> Forecast {
+  if not alley.can_bowl() { return Forecast {} }
+  var path: List<Vector> = [alley.ball.place]
   var events = List<Event>(), sight = F64.infinity()
-  night.bowl(aim)
-  while night.phase == :rolling and night.ball.distance < sight {
-    night.step(edit events)
-    if not events.is_empty() { sight = min(sight, night.ball.distance + sight_past_contact) }
-    extend_path(edit path, night.ball.place)
+  alley.bowl(aim)
+  while alley.phase == :rolling and alley.ball.distance < sight {
+    alley.step(edit events)
+    if not events.is_empty() { sight = min(sight, alley.ball.distance + sight_past_contact) }
+    extend_path(edit path, alley.ball.place)
   }
 
   Forecast { path, latch_knock: latch_knock(events) }

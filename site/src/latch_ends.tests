@@ -3,25 +3,25 @@ import ./ball { Aim, Knock }
 import ./floors { floors, shot }
 import ./forecast { forecast }
 import ./geometry { Line }
-import ./night { Event, Night }
+import ./alley { Event, Alley }
 import ./watching { gap, is_beside, side, watch_shot }
 
 // What a ball on a fresh floor meets first. `knock` is none if that's a wall.
 data Touch { knock: Knock?, degrees_after: F64 }
 
 fn first_touch(floor: Int, aim: Aim) -> Touch? {
-  var night = Night(floors[floor - 1].plan), events = List<Event>()
-  night.bowl(aim)
-  while events.is_empty() and night.phase == :rolling { night.step(edit events) }
+  var alley = Alley(floors[floor - 1].plan), events = List<Event>()
+  alley.bowl(aim)
+  while events.is_empty() and alley.phase == :rolling { alley.step(edit events) }
   knock = if (try events.first()) is :knock(_, knock) { knock } else { none }
-  Touch { knock, degrees_after: night.ball.velocity.degrees() }
+  Touch { knock, degrees_after: alley.ball.velocity.degrees() }
 }
 
 test "at 37.5° left on floor 8, 803's latch gives from power 91, and a harder ball never does less" {
   var impacts = List<Int>()
   for power in 89..=100 {
     knock = first_touch(8, shot(-37.5, power))?.knock else panic("the door wasn't knocked")
-    told = forecast(Night(floors[7].plan), shot(-37.5, power)).latch_knock
+    told = forecast(Alley(floors[7].plan), shot(-37.5, power)).latch_knock
     expect told?.impact == knock.impact and told?.gives == (knock.answer == :latch_gave)
     if power == 89 { expect knock.answer == :latch_held }
     if power >= 91 { expect knock.answer == :latch_gave }
@@ -72,8 +72,8 @@ test "near the end of a latched door, the aim alone decides whether a ball hits 
     along = doorway.span().with_length(1.0) * heading.dot(doorway.span().with_length(1.0))
     mirrored = (along - (heading - along) * 0.88).degrees()
     for power in 10..=100 {
-      var night = Night(plan)
-      _ = watch_shot(edit night, shot(degrees, power))
+      var alley = Alley(plan)
+      _ = watch_shot(edit alley, shot(degrees, power))
       touch = first_touch(floor, shot(degrees, power)) else continue
       expect (touch.knock is not none) == is_beside(doorway, place)
       if touch.knock is none { expect touch.degrees_after.is_near(mirrored, 0.001) }

@@ -1,4 +1,4 @@
-// The night's record of which rooms were served and who was woken.
+// A floor's record of which rooms were served and who was woken.
 import ./geometry { Vector }
 import ./plan { Room }
 

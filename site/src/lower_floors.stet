@@ -7,7 +7,7 @@ import ./plan { Plan }
 pub fn push() -> Floor {
   Floor {
     title: "Push",
-    tip: "Roll a ball onto the rug of each lit room. Bowl too hard and the door bangs, which wakes the neighbors.",
+    advice: "Roll a ball onto the rug of each lit room. Bowl too hard and the door bangs, which wakes the neighbors.",
     route: [shot(1, 62), shot(-39, 50)],
     plan: Plan {
       start: point(90, 300),
@@ -34,7 +34,7 @@ pub fn push() -> Floor {
 pub fn swing() -> Floor {
   Floor {
     title: "Swing",
-    tip: "Blue doors swing both ways, and take some of the ball's speed. Bank off the slanted walls to turn the corner.",
+    advice: "Blue doors swing both ways, and take some of the ball's speed. Bank off the slanted walls to turn the corner.",
     route: [shot(-4, 70), shot(4, 70)],
     plan: Plan {
       start: point(90, 300),
@@ -65,7 +65,7 @@ pub fn swing() -> Floor {
 pub fn latch() -> Floor {
   Floor {
     title: "Latch",
-    tip: "A brass latch gives only to an impact of its number or more. Hit it square on. Once it has given, the door stays open.",
+    advice: "A brass latch gives only to an impact of its number or more. Hit it square on. Once it has given, the door stays open.",
     route: [shot(0, 85), shot(0, 65), shot(55, 70), shot(50, 50)],
     plan: Plan {
       start: point(90, 300),
@@ -94,7 +94,7 @@ pub fn latch() -> Floor {
 pub fn pull() -> Floor {
   Floor {
     title: "Pull",
-    tip: "A pink door opens only toward the ball, so no push will do. Rebound off the heavy door at the other end of its cord.",
+    advice: "A pink door opens only toward the ball, so no push will do. Rebound off the heavy door at the other end of its cord.",
     route: [shot(-2, 80)],
     plan: Plan {
       start: point(90, 480),

@@ -1,5 +1,5 @@
 import ./floors { floors, shot }
-import ./night { Event, Night }
+import ./alley { Event, Alley }
 import ./notes { Note }
 
 // How loud the tones are together, by Web Audio's formula for an exponential ramp.
@@ -21,11 +21,11 @@ fn is_within_full_volume(tones: [Tone]) -> Bool {
 
 // All that's played during a shot, at 60 frames a second.
 fn tones_of(floor: Int, degrees: F64, power: Int) -> List<Tone> {
-  var night = Night(floors[floor - 1].plan), mixer = Mixer(), tones = List<Tone>(), now = 0.0
-  night.bowl(shot(degrees, power))
-  while night.phase != :ready {
+  var alley = Alley(floors[floor - 1].plan), mixer = Mixer(), tones = List<Tone>(), now = 0.0
+  alley.bowl(shot(degrees, power))
+  while alley.phase != :ready {
     var events = List<Event>()
-    for _ in 0..4 { night.step(edit events) }
+    for _ in 0..4 { alley.step(edit events) }
     now += 1.0 / 60.0
     tones.append(mixer.add(events.flat_map(notes.for_event), now))
   }

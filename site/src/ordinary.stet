@@ -21,7 +21,7 @@ live floor = floors[@level]
 
 pub live showing = Showing {
   level: @level,
-  night: @visit.night,
+  alley: @visit.alley,
   aim: @visit.aim,
   trail: @visit.trail,
   events: @visit.events,
@@ -55,9 +55,9 @@ fn swap_visit(wanted: Int) {
 }
 
 fn advance(steps: Int) {
-  served = @visit.night.ledger.served()
+  served = @visit.alley.ledger.served()
   sound.play(@visit.advance_aloud(steps))
-  has_served = @visit.night.ledger.served() > served
+  has_served = @visit.alley.ledger.served() > served
 
   // The bowler may leave before the doors have settled, so the score doesn't wait for the card.
   if has_served and @visit.final_score() is some(score) { progress.enter(@floor, score) }

@@ -1,30 +1,30 @@
 // What the night porter says about a shot.
 import ./ball { Knock }
 import ./door { Answer }
-import ./night { Event, Night }
+import ./alley { Event, Alley }
 import ./roster
 import ./shift { News, Shift }
 
 pub const on_its_way = "The ball is on its way…"
 
 // `events` are those of the latest ball.
-pub fn remark(night: Night, events: [Event]) -> Text {
-  woken = night.ledger.entries.filter(entry => entry.status == :woken(night.balls_bowled))
-  sentences = [outcome(night, events)] + woken.map(entry => "{entry.room.guest} woke up.")
+pub fn remark(alley: Alley, events: [Event]) -> Text {
+  woken = alley.ledger.entries.filter(entry => entry.status == :woken(alley.balls_bowled))
+  sentences = [outcome(alley, events)] + woken.map(entry => "{entry.room.guest} woke up.")
   sentences.join(" ")
 }
 
 // `events` are those of the latest ball, if it was seen to roll on this floor.
-pub fn shift_remark(shift: Shift, night: Night, events: List<Event>?) -> Text {
-  if night.phase == :rolling { return on_its_way }
-  if night.phase != :ready { return "The doors are settling…" }
+pub fn shift_remark(shift: Shift, alley: Alley, events: List<Event>?) -> Text {
+  if alley.phase == :rolling { return on_its_way }
+  if alley.phase != :ready { return "The doors are settling…" }
 
   var sentences = List<Text>()
   if shift.news.calls.first_where(call => call.stage is :served(_)) is some(call) {
     dish = roster.dish_for(roster.room(call.room))
     sentences.push("{guests([call.room])} tips {call.earned()} for {dish.label}.")
   } else if events is some(seen) {
-    sentences.push(outcome(night, seen))
+    sentences.push(outcome(alley, seen))
   } else if not shift.balls.is_empty() {
     sentences.push("The last ball earned nothing.")
   }
@@ -52,9 +52,9 @@ fn guests(rooms: [Int]) -> Text {
 }
 
 // Of all that happened, this tells what the bowler most needs to know.
-fn outcome(night: Night, events: [Event]) -> Text {
-  for entry in night.ledger.entries {
-    if entry.status == :served(night.balls_bowled) and entry.room.order is some(dish) {
+fn outcome(alley: Alley, events: [Event]) -> Text {
+  for entry in alley.ledger.entries {
+    if entry.status == :served(alley.balls_bowled) and entry.room.order is some(dish) {
       return "{entry.room.guest} thanks you for {dish.label}."
     }
   }
@@ -65,7 +65,7 @@ fn outcome(night: Night, events: [Event]) -> Text {
 
   if events.any(event => event is :arrival(_)) { return "That room wasn't waiting for anything." }
   if hardest(events, :latch_held) is some((door, knock))
-      and night.plan.doors[door].latch is some(strength) {
+      and alley.plan.doors[door].latch is some(strength) {
     return "The latch held. It needs an impact of {strength}, and that was {knock.impact}."
   }
 

@@ -2,9 +2,9 @@ import ./floors { floors, shot }
 
 // What's said about the last of these shots.
 fn said(floor: Int, shots: [(F64, Int)]) -> Text {
-  var night = Night(floors[floor - 1].plan), events = List<Event>()
-  for (degrees, power) in shots { events = night.play(shot(degrees, power)) }
-  remark(night, events)
+  var alley = Alley(floors[floor - 1].plan), events = List<Event>()
+  for (degrees, power) in shots { events = alley.play(shot(degrees, power)) }
+  remark(alley, events)
 }
 
 expect said(1, [(1, 62)]) == "Mme Duval thanks you for a croissant."

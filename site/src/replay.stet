@@ -13,7 +13,7 @@ var latest: Replay? = none
 
 pub live is_playing = @latest is some(replay)
   and replay.ball.serial == bookkeeper.book.serial
-  and replay.visit.night.phase != :ready
+  and replay.visit.alley.phase != :ready
 
 // The shift as it was when the ball was bowled.
 pub live before: Shift? = @latest?.before

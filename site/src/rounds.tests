@@ -61,7 +61,7 @@ test "a floor that's laid out afresh for each ball plays like one that was kept"
   first: Aim,
   last: Aim,
 ) {
-  var shift = Shift(1), kept = Night(floors[level].plan)
+  var shift = Shift(1), kept = Alley(floors[level].plan)
   route = floors[level].route
   for aim in [first] + route[..route.size - 1] + [last] {
     if kept.is_over() { break }
@@ -71,7 +71,7 @@ test "a floor that's laid out afresh for each ball plays like one that was kept"
   }
 
   for other in 0..8 {
-    expect other == level or floor_of(shift, other).doors == Night(floors[other].plan).doors
+    expect other == level or floor_of(shift, other).doors == Alley(floors[other].plan).doors
   }
 }
 
@@ -84,9 +84,9 @@ test "a ball can reach every room that rings" {
   for power in [93, 80, 68, 50] {
     for degrees in -70..=70 {
       if unreached.is_empty() { break }
-      var night = floor_of(shift, level)
-      for event in night.play(shot(F64(degrees), power)) {
-        if event is :arrival(room) { unreached.swap_remove(night.plan.rooms[room].number) }
+      var alley = floor_of(shift, level)
+      for event in alley.play(shot(F64(degrees), power)) {
+        if event is :arrival(room) { unreached.swap_remove(alley.plan.rooms[room].number) }
       }
     }
   }

@@ -2,7 +2,7 @@
 // the controls needn't: the ordinary floors are in ordinary.stet, and the night shift in duty.stet.
 import ./duty
 import ./floors { floors }
-import ./night { step_seconds }
+import ./alley { step_seconds }
 import ./ordinary
 import ./sound
 import ./way { Move }
@@ -14,11 +14,11 @@ live showing = duty.showing else ordinary.showing
 
 pub live level = @showing.level
 pub live floor = floors[@level]
-pub live night = @showing.night
+pub live alley = @showing.alley
 pub live aim = @showing.aim
 pub live trail = @showing.trail
 pub live events = @showing.events
-pub live can_bowl = @night.can_bowl()
+pub live can_bowl = @alley.can_bowl()
 
 // A move goes only to the way of playing that's on the screen, so it can't change the other.
 pub fn make(move: Move) {
@@ -27,7 +27,7 @@ pub fn make(move: Move) {
 }
 
 task play_shot {
-  run while @night.phase != :ready
+  run while @alley.phase != :ready
 
   var last_frame = await Window.next_frame(), seconds_owed = 0.0
   loop {
@@ -43,5 +43,5 @@ task play_shot {
 }
 
 fn pace() -> F64 {
-  if @night.phase == :rolling and @night.ball.speed() > dull_speed { 1.0 } else { 2.0 }
+  if @alley.phase == :rolling and @alley.ball.speed() > dull_speed { 1.0 } else { 2.0 }
 }

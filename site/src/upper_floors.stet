@@ -8,7 +8,7 @@ import ./plan { Plan }
 pub fn revolve() -> Floor {
   Floor {
     title: "Revolve",
-    tip: "A revolving door turns either way. Aim off center, since a ball that hits the hub comes back to you.",
+    advice: "A revolving door turns either way. Aim off center, since a ball that hits the hub comes back to you.",
     route: [shot(8.5, 75), shot(-11, 80)],
     plan: Plan {
       start: point(90, 300),
@@ -34,7 +34,7 @@ pub fn revolve() -> Floor {
 pub fn ajar() -> Floor {
   Floor {
     title: "Ajar",
-    tip: "This latched door has an early stop, and only opens halfway. Once it's there, it makes a fine thing to bank off.",
+    advice: "This latched door has an early stop, and only opens halfway. Once it's there, it makes a fine thing to bank off.",
     route: [shot(0, 75), shot(-3, 60), shot(-13.5, 70)],
     plan: Plan {
       start: point(90, 330),
@@ -62,7 +62,7 @@ pub fn ajar() -> Floor {
 pub fn relay() -> Floor {
   Floor {
     title: "Relay",
-    tip: "Two cords and one ball. Bowl hard, and let each rebound open the way for the next.",
+    advice: "Two cords and one ball. Bowl hard, and let each rebound open the way for the next.",
     route: [shot(-0.5, 93)],
     plan: Plan {
       start: point(90, 490),
@@ -96,7 +96,7 @@ pub fn relay() -> Floor {
 pub fn penthouse() -> Floor {
   Floor {
     title: "Penthouse",
-    tip: "Three suites, a latch and two cords. Follow them, since even the revolving door has one.",
+    advice: "Three suites, a latch and two cords. Follow them, since even the revolving door has one.",
     route: [shot(-50, 80), shot(-52, 50), shot(-9, 75), shot(16, 68)],
     plan: Plan {
       start: point(90, 300),

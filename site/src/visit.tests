@@ -19,13 +19,13 @@ test "whatever was bowled before, hints finish the floor and wake nobody" (
     play(edit visit)
   }
 
-  woken = visit.night.ledger.woken()
+  woken = visit.alley.ledger.woken()
   for _ in floor.route {
     visit.take_hint(floor.route)
     play(edit visit)
   }
 
-  expect visit.night.is_over() and visit.night.ledger.woken() == woken
+  expect visit.alley.is_over() and visit.alley.ledger.woken() == woken
 }
 
 test "taking a ball back undoes all that it did, at any moment of the shot" {
@@ -34,16 +34,16 @@ test "taking a ball back undoes all that it did, at any moment of the shot" {
   visit.bowl()
   visit.advance(each(0, 60, 200, 3600))
   visit.take_back()
-  expect visit.night == Night(floors[2].plan) and visit.aim == shot(0, 85)
+  expect visit.alley == Alley(floors[2].plan) and visit.aim == shot(0, 85)
   expect not visit.can_take_back()
 }
 
 type Move = bowl(of_route: u8) | watch(steps: u8) | reach_end | take_back | start_over
 type Moves = List<Move> where it.size <= 24
 
-// `trodden` has the nights that Take back should go through, with the latest last.
-fn make_move(edit visit: Visit, edit trodden: List<Night>, floor: Floor, move: Move) {
-  before = copy visit.night
+// `trodden` has the alleys that Take back should go through, with the latest last.
+fn make_move(edit visit: Visit, edit trodden: List<Alley>, floor: Floor, move: Move) {
+  before = copy visit.alley
   match move {
     :bowl(of_route) => {
       visit.aim = floor.route[Int(of_route) % floor.par()]
@@ -51,14 +51,14 @@ fn make_move(edit visit: Visit, edit trodden: List<Night>, floor: Floor, move: M
       if before.can_bowl() { trodden.push(before) }
     }
     :watch(steps) => visit.advance(Int(steps) * 4)
-    :reach_end => while visit.night.phase == :rolling { visit.advance(1) }
+    :reach_end => while visit.alley.phase == :rolling { visit.advance(1) }
     :take_back => {
       visit.take_back()
-      expect visit.night == (trodden.pop() else before)
+      expect visit.alley == (trodden.pop() else before)
     }
     :start_over => {
       visit.start_over()
-      expect visit.night == Night(floor.plan)
+      expect visit.alley == Alley(floor.plan)
       if before.balls_bowled > 0 and before.phase != :rolling { trodden.push(before) }
     }
   }
@@ -68,7 +68,7 @@ test "whatever is done, Take back goes back through the states that the floor wa
   level: Level,
   moves: Moves,
 ) {
-  var visit = Visit(floors[level]), trodden = List<Night>()
+  var visit = Visit(floors[level]), trodden = List<Alley>()
   for move in [Move.bowl(0)] + moves {
     make_move(edit visit, edit trodden, floors[level], move)
     expect visit.can_take_back() == not trodden.is_empty()
@@ -78,7 +78,7 @@ test "whatever is done, Take back goes back through the states that the floor wa
     make_move(edit visit, edit trodden, floors[level], :take_back)
   }
 
-  expect visit.night == Night(floors[level].plan) and not visit.can_take_back()
+  expect visit.alley == Alley(floors[level].plan) and not visit.can_take_back()
 }
 
 test "the score is known when the last room is served, and counts a bang that's still to come" {
@@ -87,12 +87,12 @@ test "the score is known when the last room is served, and counts a bang that's 
   play(edit visit)
   visit.aim = shot(3, 76)
   visit.bowl()
-  while visit.night.phase == :rolling {
+  while visit.alley.phase == :rolling {
     expect visit.final_score() is none
     visit.advance(1)
   }
 
-  expect visit.night.ledger.woken() == 0 and visit.final_score() == Score { balls: 2, woken: 1 }
+  expect visit.alley.ledger.woken() == 0 and visit.final_score() == Score { balls: 2, woken: 1 }
 }
 
 test "a hint passes over a shot that would wake someone, and changes nothing if none will do" {
@@ -115,10 +115,10 @@ test "the porter vouches for just the aim that he gave, and otherwise says what 
 ) {
   floor = floors[level]
   var visit = Visit(floor), twin = Visit(floor), given: Aim? = none
-  var trodden = List<Night>(), twin_trodden = List<Night>()
+  var trodden = List<Alley>(), twin_trodden = List<Alley>()
   for move in [Hinting.hint] + moves {
     match move {
-      :hint => if visit.night.can_bowl() {
+      :hint => if visit.alley.can_bowl() {
         visit.take_hint(floor.route)
         given = visit.aim
       }
@@ -127,10 +127,10 @@ test "the porter vouches for just the aim that he gave, and otherwise says what 
         visit.aim = shot(near.degrees + F64(halves) / 2.0, near.power + power)
       }
       :other(other) => {
-        before = (copy visit.night, trodden.size)
+        before = (copy visit.alley, trodden.size)
         make_move(edit visit, edit trodden, floor, other)
         make_move(edit twin, edit twin_trodden, floor, other)
-        if (visit.night, trodden.size) != before { given = none }
+        if (visit.alley, trodden.size) != before { given = none }
       }
     }
 

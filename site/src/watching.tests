@@ -2,7 +2,7 @@
 import ./ball { Aim, Ball }
 import ./door { Door }
 import ./geometry { Line, Vector }
-import ./night { Event, Night, step_seconds }
+import ./alley { Event, Alley, step_seconds }
 
 // The ball's radius is 12, and a palm's is 20. A ball that's squeezed between two things sinks a
 // little way into one of them.
@@ -56,18 +56,18 @@ fn expect_square_impact(event: Event, earlier: [Door], take ball: Ball) {
 }
 
 // Bowls a ball, and returns all that happened.
-pub fn watch_shot(edit night: Night, aim: Aim) -> List<Event> {
-  walls = night.plan.walls()
+pub fn watch_shot(edit alley: Alley, aim: Aim) -> List<Event> {
+  walls = alley.plan.walls()
   var events = List<Event>(), steps = 0
-  var has_opened = List.filled(night.doors.size, false)
-  night.bowl(aim)
-  while night.phase != :ready {
-    (was_rolling, ball, seen) = (night.phase == :rolling, night.ball, events.size)
-    earlier = copy night.doors
-    night.step(edit events)
+  var has_opened = List.filled(alley.doors.size, false)
+  alley.bowl(aim)
+  while alley.phase != :ready {
+    (was_rolling, ball, seen) = (alley.phase == :rolling, alley.ball, events.size)
+    earlier = copy alley.doors
+    alley.step(edit events)
     steps += 1
     expect steps < 240 * 15
-    for i, door in night.doors {
+    for i, door in alley.doors {
       if door.leaf(0).to.distance_to(door.fitting.doorway.to) > least_opening {
         has_opened[i] = true
       }
@@ -76,10 +76,10 @@ pub fn watch_shot(edit night: Night, aim: Aim) -> List<Event> {
     if not was_rolling { continue }
 
     for event in events[seen..] { expect_square_impact(event, earlier, ball) }
-    travel = Line { from: ball.place, to: night.ball.place }
+    travel = Line { from: ball.place, to: alley.ball.place }
     expect walls.all(wall => gap(wall, travel.to) > least_gap and not crosses(wall, travel))
-    expect night.plan.palms.all(palm => palm.distance_to(travel.to) > least_palm_gap)
-    for i, door in night.doors {
+    expect alley.plan.palms.all(palm => palm.distance_to(travel.to) > least_palm_gap)
+    for i, door in alley.doors {
       expect_not_through(door, earlier[i], travel)
       if not earlier[i].is_shut() or door.fitting.motion != :one_way or door.has_given() {
         continue
@@ -90,7 +90,7 @@ pub fn watch_shot(edit night: Night, aim: Aim) -> List<Event> {
       } else if not events[seen..].has(:tug(i)) {
         // The ball that opened it is further from where the door swings to than the doorway is.
         swung = door.fitting.leaf_at(0.5).span() - door.fitting.leaf_at(-0.5).span()
-        expect (night.ball.place - door.fitting.doorway.from).dot(swung) < 0.0
+        expect (alley.ball.place - door.fitting.doorway.from).dot(swung) < 0.0
       }
     }
   }

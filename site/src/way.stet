@@ -1,10 +1,10 @@
 // What the two ways of playing have in common. Each says what it's showing, and answers each move.
 import ./ball { Aim }
 import ./geometry { Vector }
-import ./night { Event, Night }
+import ./alley { Event, Alley }
 
 // The floor that's on the screen. `trail` and `events` are those of the latest ball.
-pub data Showing { level: Int, night: Night, aim: Aim, trail: List<Vector>, events: List<Event> }
+pub data Showing { level: Int, alley: Alley, aim: Aim, trail: List<Vector>, events: List<Event> }
 
 pub type Move =
   | ride_to(level: Int)

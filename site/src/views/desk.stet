@@ -8,7 +8,7 @@ import ../session
 import ./rooms { dish_icon, status_class }
 
 pub view Desk() {
-  live ledger = session.night.ledger
+  live ledger = session.alley.ledger
 
   <aside aria-label="Ledger">
     <Remark words={ordinary.visit.remark()}/>
@@ -19,7 +19,7 @@ pub view Desk() {
       </div>
       <div>
         <dt>"Balls"</dt>
-        <dd>"{session.night.balls_bowled}" <small>" par {session.floor.par()}"</small></dd>
+        <dd>"{session.alley.balls_bowled}" <small>" par {session.floor.par()}"</small></dd>
       </div>
       <div class.disturbed={@ledger.woken() > 0}><dt>"Woken"</dt><dd>"{@ledger.woken()}"</dd></div>
     </dl>

@@ -11,7 +11,7 @@ import ./shot { AimGuide, BowlingBall, Trail }
 
 pub view FloorPlan() {
   live layout = session.floor.plan
-  live entries = session.night.ledger.entries
+  live entries = session.alley.ledger.entries
 
   <div
     class="stage"
@@ -34,20 +34,20 @@ pub view FloorPlan() {
       for i, fitting in @layout.doors key i { <Sweep fitting={fitting} kind={@layout.kind_of(i)}/> }
       <Trail/>
       <Walls plan={@layout}/>
-      for i, door in session.night.doors key i {
+      for i, door in session.alley.doors key i {
         if door.fitting.cord is some(linked) {
-          <Cord from={door} to={session.night.doors[linked]}/>
+          <Cord from={door} to={session.alley.doors[linked]}/>
         }
       }
-      for i, door in session.night.doors key i { <Leaves door={door} kind={@layout.kind_of(i)}/> }
+      for i, door in session.alley.doors key i { <Leaves door={door} kind={@layout.kind_of(i)}/> }
       <Marks events={session.events} fittings={@layout.doors}/>
       if session.can_bowl { <AimGuide/> }
-      for i, door in session.night.doors key i {
+      for i, door in session.alley.doors key i {
         if door.is_latched and door.fitting.latch is some(strength) {
           <Latch fitting={door.fitting} strength={strength}/>
         }
       }
-      <BowlingBall ball={session.night.ball} is_spent={session.night.phase is :settling(_)}/>
+      <BowlingBall ball={session.alley.ball} is_spent={session.alley.phase is :settling(_)}/>
     </svg>
   </div>
 }

@@ -3,7 +3,7 @@ import ../ball { Knock }
 import ../door { Fitting }
 import ../geometry { Vector }
 import ../ledger { Bang }
-import ../night { Event }
+import ../alley { Event }
 import ./doors { latch_place }
 import ./svg
 

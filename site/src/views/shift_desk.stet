@@ -25,7 +25,7 @@ pub view ShiftDesk(shift: Shift) {
       </ul>
     </div>
     <div class="counter">
-      <Remark words={shift_remark(shift, session.night, replay.shot?.events)}/>
+      <Remark words={shift_remark(shift, session.alley, replay.shot?.events)}/>
       <Totals shift={shift}/>
       <button
         disabled={not changeover.can_give_up}

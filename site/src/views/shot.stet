@@ -13,7 +13,7 @@ pub view Trail() {
 
 pub view AimGuide() {
   live start = session.floor.plan.start
-  live ahead = forecast(session.night, session.aim)
+  live ahead = forecast(session.alley, session.aim)
   live reach = F64(session.aim.power) * gesture.reach_per_point
 
   <g class="guide" class.called-off={gesture.is_calling_off}>

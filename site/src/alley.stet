@@ -1,11 +1,12 @@
-// One night's service on one floor: a ball at a time, until every order is delivered.
+// One floor in play, with its doors, its guests and the ball. Balls go one at a time, until every
+// order is delivered.
 import ./ball { Aim, Ball, Knock }
 import ./door { Door, Fitting, Side }
 import ./geometry { Line, Vector }
 import ./ledger { Bang, Ledger }
 import ./plan { Plan, Room }
 
-part night_terms
+part alley_terms
 
 // Time goes in fixed steps, so a shot comes out the same on every screen. A step is short enough
 // that a ball can't jump a wall.
@@ -37,7 +38,7 @@ pub type Event =
   | bang(Bang)
   | arrival(room: Int)
 
-pub type Night {
+pub type Alley {
   pub readonly plan: Plan,
   walls: List<Line>,
   pub readonly doors: List<Door>,
@@ -62,12 +63,12 @@ pub type Night {
     }
   }
 
-pub fn Night.new(plan: Plan) -> Night {
+pub fn Alley.new(plan: Plan) -> Alley {
   claim identical(result.plan, plan) and result.phase == :ready and result.balls_bowled == 0
   claim every door in result.doors { not door.has_given() }
   claim every entry in result.ledger.entries { entry.status is :waiting | :asleep }
 
-  Night {
+  Alley {
     plan,
     walls: plan.walls(),
     doors: plan.doors.map(fitting => Door(fitting)),
@@ -78,27 +79,27 @@ pub fn Night.new(plan: Plan) -> Night {
 
 // A floor partway through a night shift. `given` has the doors whose latches have given, and
 // `awake` the rooms whose sleepers have been woken.
-pub fn Night.in_shift(plan: Plan, given: [Int], awake: [Int]) -> Night {
-  var night = Night { ..Night(plan), is_in_shift: true }
+pub fn Alley.in_shift(plan: Plan, given: [Int], awake: [Int]) -> Alley {
+  var alley = Alley { ..Alley(plan), is_in_shift: true }
   for i, fitting in plan.doors {
-    if given.has(i) and fitting.latch is not none { night.doors[i] = Door.fallen_open(fitting) }
+    if given.has(i) and fitting.latch is not none { alley.doors[i] = Door.fallen_open(fitting) }
   }
 
   for i in 0..plan.rooms.size {
-    if awake.has(i) and plan.rooms[i].order is none { night.ledger.receive(i, 0) }
+    if awake.has(i) and plan.rooms[i].order is none { alley.ledger.receive(i, 0) }
   }
 
-  night
+  alley
 }
 
-pub fn Night.can_bowl(self) -> Bool { @phase == :ready and not @is_over() }
+pub fn Alley.can_bowl(self) -> Bool { @phase == :ready and not @is_over() }
 
-pub fn Night.is_over(self) -> Bool {
+pub fn Alley.is_over(self) -> Bool {
   @phase == :ready and @ledger.is_complete() and not @is_in_shift
 }
 
 // Sends a ball off, unless one is in play or there's nothing left to deliver.
-pub fn Night.bowl(edit self, aim: Aim) {
+pub fn Alley.bowl(edit self, aim: Aim) {
   // A new ball finds the doors and the ledger just as the last one left them.
   claim identical(@doors, old @doors) and identical(@ledger, old @ledger)
   claim @balls_bowled == old @balls_bowled + (if old @can_bowl() { 1 } else { 0 })
@@ -111,7 +112,7 @@ pub fn Night.bowl(edit self, aim: Aim) {
 }
 
 // Moves everything on by one step, and adds what happened to `events`.
-pub fn Night.step(edit self, edit events: List<Event>) {
+pub fn Alley.step(edit self, edit events: List<Event>) {
   claim @ledger.follows(old @ledger) and keeps_latches(@doors, old @doors)
   claim @balls_bowled == old @balls_bowled and identical(@plan, old @plan)
   claim adds_to(events, old events)
@@ -162,7 +163,7 @@ pub fn Night.step(edit self, edit events: List<Event>) {
 }
 
 // Bowls a ball, and returns all that happens until the next can be bowled.
-pub fn Night.play(edit self, aim: Aim) -> List<Event> {
+pub fn Alley.play(edit self, aim: Aim) -> List<Event> {
   claim @phase == :ready
   claim @ledger.follows(old @ledger) and keeps_latches(@doors, old @doors)
 
@@ -171,7 +172,7 @@ pub fn Night.play(edit self, aim: Aim) -> List<Event> {
 }
 
 // Plays the rest of the shot at once, and returns what happens in it.
-pub fn Night.play_out(edit self) -> List<Event> {
+pub fn Alley.play_out(edit self) -> List<Event> {
   claim @phase == :ready and @balls_bowled == old @balls_bowled
   claim @ledger.follows(old @ledger) and keeps_latches(@doors, old @doors)
 
@@ -180,9 +181,9 @@ pub fn Night.play_out(edit self) -> List<Event> {
   events
 }
 
-fn Night.swing_doors(edit self, edit events: List<Event>) {
+fn Alley.swing_doors(edit self, edit events: List<Event>) {
   proved require @phase != :ready
-  claim identical(self, Night { ..old self, doors: @doors, ledger: @ledger })
+  claim identical(self, Alley { ..old self, doors: @doors, ledger: @ledger })
   claim adds_to(events, old events)
   claim every k in old events.size..events.size { events[k] is :bang(_) }
   claim every i, before in old @doors {
@@ -220,7 +221,7 @@ fn bang_of(door: Door, speed: F64) -> Bang {
   Bang { place: door.leaf(0).at(0.5), reach: min(20.0 + speed / 4.0, longest_reach) }
 }
 
-fn Night.roll(edit self, edit events: List<Event>) {
+fn Alley.roll(edit self, edit events: List<Event>) {
   proved require @phase == :rolling
   claim adds_to(events, old events) and is_quiet(events, old events.size)
   claim keeps_angles(@doors, old @doors)
@@ -260,7 +261,7 @@ fn Night.roll(edit self, edit events: List<Event>) {
 
 // A ball that touched the wall may have got past the joint with a latched door. It rebounds as if
 // the wall went on, and not from the wall's end. Returns how fast it hit.
-fn Night.meet_latched_doorways(edit self) -> F64 {
+fn Alley.meet_latched_doorways(edit self) -> F64 {
   proved require @phase != :ready
 
   var bump = 0.0
@@ -272,7 +273,7 @@ fn Night.meet_latched_doorways(edit self) -> F64 {
   bump
 }
 
-fn Night.meet_door(edit self, index: Size, edit events: List<Event>) {
+fn Alley.meet_door(edit self, index: Size, edit events: List<Event>) {
   proved require @phase != :ready
   claim adds_to(events, old events) and is_quiet(events, old events.size)
   claim keeps_angles(@doors, old @doors)
@@ -292,7 +293,7 @@ fn Night.meet_door(edit self, index: Size, edit events: List<Event>) {
   }
 }
 
-fn Night.pull_cord(edit self, index: Size, side: Side, edit events: List<Event>) {
+fn Alley.pull_cord(edit self, index: Size, side: Side, edit events: List<Event>) {
   proved require @phase != :ready
 
   // A one-way door pulls its cord only while it's opening, and nothing else is moved.
@@ -315,7 +316,7 @@ fn Night.pull_cord(edit self, index: Size, side: Side, edit events: List<Event>)
 }
 
 // A ball that has arrived glides to the guest. The next one is put out once all is still.
-fn Night.settle(edit self, room: Int?) {
+fn Alley.settle(edit self, room: Int?) {
   proved require @phase != :ready
 
   target = room.map(index => @plan.rooms[index].spot()) else @ball.place

@@ -1,6 +1,6 @@
-// The terms in which night.stet makes its claims. None of this runs. Where a function takes
+// The terms in which alley.stet makes its claims. None of this runs. Where a function takes
 // `first`, it looks at the events from that position on, which are those of one step.
-part of night
+part of alley
 
 // These are the same doors, and no latch that had given has caught again.
 pub spec fn keeps_latches(doors: [Door], earlier: [Door]) -> Bool {
@@ -69,10 +69,10 @@ spec fn may_open(event: Event, index: Int, fittings: [Fitting]) -> Bool {
 
 // A door that was shut is shut still, unless a knock accounts for it. One whose latch had already
 // given falls open by itself.
-spec fn opens_for_cause(events: [Event], first: Size, night: Night, earlier: [Door]) -> Bool {
+spec fn opens_for_cause(events: [Event], first: Size, alley: Alley, earlier: [Door]) -> Bool {
   every i in 0..earlier.size {
-    if earlier[i].is_shut() and not earlier[i].has_given() and not night.doors[i].is_shut() {
-      any k in first..events.size { may_open(events[k], i, night.plan.doors) }
+    if earlier[i].is_shut() and not earlier[i].has_given() and not alley.doors[i].is_shut() {
+      any k in first..events.size { may_open(events[k], i, alley.plan.doors) }
     }
   }
 }
