@@ -24,6 +24,12 @@ const fastest_tug = 11.0
 const softest_bang = 90.0
 const longest_reach = 380.0
 
+// A ball that's slower than this has stopped.
+const stopping_speed = 5.0
+
+// A ball that has arrived glides to the guest at a speed of this many times the distance left.
+const glide_rate = 4.0
+
 // The next ball waits at least this many seconds, so that the bowler sees where the last one ended.
 const shortest_pause = 0.9
 
@@ -86,7 +92,7 @@ pub fn Alley.in_shift(plan: Plan, given: [Int], awake: [Int]) -> Alley {
   }
 
   for i in 0..plan.rooms.size {
-    if awake.has(i) and plan.rooms[i].order is none { alley.ledger.receive(i, 0) }
+    if awake.has(i) { alley.ledger.wake_before_play(i) }
   }
 
   alley
@@ -245,7 +251,7 @@ fn Alley.roll(edit self, edit events: List<Event>) {
   }
 
   // The walls come last, so that a door can't squeeze the ball through one.
-  var bump = @meet_latched_doorways()
+  var bump = @ball.meet_latched_doorways(@doors)
   for palm in @plan.palms { bump += @ball.meet_post(palm, palm_radius) }
   for wall in @walls { bump += @ball.meet_wall(wall) }
   if bump > 0.0 { events.push(:bump(bump)) }
@@ -254,23 +260,9 @@ fn Alley.roll(edit self, edit events: List<Event>) {
     @ledger.receive(room, @balls_bowled)
     @phase = :settling(room)
     events.push(:arrival(room))
-  } else if @ball.speed() < 5.0 {
+  } else if @ball.speed() < stopping_speed {
     @phase = :settling(none)
   }
-}
-
-// A ball that touched the wall may have got past the joint with a latched door. It rebounds as if
-// the wall went on, and not from the wall's end. Returns how fast it hit.
-fn Alley.meet_latched_doorways(edit self) -> F64 {
-  proved require @phase != :ready
-
-  var bump = 0.0
-  for door in @doors {
-    doorway = door.fitting.doorway
-    if door.is_latched and doorway.is_beside(@ball.place) { bump += @ball.meet_wall(doorway) }
-  }
-
-  bump
 }
 
 fn Alley.meet_door(edit self, index: Size, edit events: List<Event>) {
@@ -320,7 +312,7 @@ fn Alley.settle(edit self, room: Int?) {
   proved require @phase != :ready
 
   target = room.map(index => @plan.rooms[index].spot()) else @ball.place
-  @ball.place += (target - @ball.place) * (4.0 * step_seconds)
+  @ball.place += (target - @ball.place) * (glide_rate * step_seconds)
   @pause -= step_seconds
   if @pause <= 0.0 and @doors.all(door => door.is_at_rest()) {
     @ball = Ball { place: @plan.start }

@@ -57,21 +57,6 @@ fn Ball.clear_of(edit self, spot: Vector, thickness: F64) -> Vector? {
   normal
 }
 
-// The same for a leaf that's flush with a wall, and so has a face but no ends. A step takes the
-// ball a little way in, and maybe past the joint, so this goes by where it first touched.
-fn Ball.clear_of_face(edit self, leaf: Line) -> Vector? {
-  normal = leaf.normal_toward(@place)
-  depth = radius + half_thickness - (@place - leaf.from).dot(normal)
-  closing = -@velocity.dot(normal)
-  if depth <= 0.0 or closing <= 0.0 { return none }
-
-  // No step is as long as the ball's radius, so a longer way is that of a ball in another doorway.
-  way_in = @velocity * (depth / closing)
-  if way_in.length() > radius or not leaf.is_beside(@place - way_in) { return none }
-  @place += normal * depth
-  normal
-}
-
 // Rebounds from something round and fixed. Returns how fast the ball hit it, or 0 if it didn't.
 pub fn Ball.meet_post(edit self, spot: Vector, thickness: F64) -> F64 {
   normal = @clear_of(spot, thickness) else return 0.0
@@ -86,7 +71,8 @@ pub fn Ball.meet_wall(edit self, wall: Line) -> F64 {
 
 pub data Knock { place: Vector, side: Side, impact: Int, answer: Answer }
 
-// Collides with one leaf of a door, if the two touch and are closing.
+// Collides with one leaf of a door, if the two touch and are closing. A leaf has rounded ends,
+// unless it's latched, for which see the end of this file.
 pub fn Ball.meet_door(edit self, edit door: Door, leaf: Line) -> Knock? {
   claim identical(door.fitting, old door.fitting) and door.angle == old door.angle
   claim if door.is_latched { old door.is_latched }
@@ -132,4 +118,40 @@ pub fn Ball.meet_door(edit self, edit door: Door, leaf: Line) -> Knock? {
   rebound = door.strike(blow)
   @velocity += normal * rebound.kick
   Knock { place: spot, side: struck_side, impact: blow.impact(), answer: rebound.answer }
+}
+
+// A latched door is flush with its wall, so the two make one flat face, and where the ball first
+// touches decides which of them it hits. A step takes the ball a little way in, and maybe past the
+// joint, so this takes two parts. In each step, the doors come first, and `clear_of_face` knocks
+// the door if the first touch was on it. Then `meet_latched_doorways` turns back a ball that first
+// touched the wall, before the wall's rounded end can send it off at a slant.
+//
+// No ball is turned back twice. Whichever of those meets it leaves it moving away from the face,
+// and neither they nor the wall change the speed of a ball that's moving away. If the latch gave,
+// the doorway is no longer a wall.
+
+// If the ball first touched this leaf's face, moves it clear, and returns the direction in which it
+// was moved.
+fn Ball.clear_of_face(edit self, leaf: Line) -> Vector? {
+  normal = leaf.normal_toward(@place)
+  depth = radius + half_thickness - (@place - leaf.from).dot(normal)
+  closing = -@velocity.dot(normal)
+  if depth <= 0.0 or closing <= 0.0 { return none }
+
+  // No step is as long as the ball's radius, so a longer way is that of a ball in another doorway.
+  way_in = @velocity * (depth / closing)
+  if way_in.length() > radius or not leaf.is_beside(@place - way_in) { return none }
+  @place += normal * depth
+  normal
+}
+
+// Rebounds as if the wall went on across each latched doorway. Returns how fast the ball hit.
+pub fn Ball.meet_latched_doorways(edit self, doors: [Door]) -> F64 {
+  var bump = 0.0
+  for door in doors {
+    doorway = door.fitting.doorway
+    if door.is_latched and doorway.is_beside(@place) { bump += @meet_wall(doorway) }
+  }
+
+  bump
 }

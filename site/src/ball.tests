@@ -35,6 +35,16 @@ test "a fast ball that glances off a latch has too little impact, where a square
   expect square.meet_door(edit door, latched.doorway)?.answer == :latch_gave
 }
 
+test "at the joint of a latched door and its wall, a ball is turned back once, by what it touched" {
+  // Each ball is 1 unit in, so it first touched 2 units back along the face. The joint is at 90.
+  (y, along, is_on_door) = each((45.0, 200.0, true), (91.0, 200.0, true), (89.0, -200.0, false))
+  var door = Door(latched), ball = Ball { place: point(-14, y), velocity: point(100, along) }
+  knock = ball.meet_door(edit door, latched.doorway)
+  bump = ball.meet_latched_doorways([door]) + ball.meet_wall(line(0, 90, 0, 200))
+  expect (knock is not none) == is_on_door and bump == (if is_on_door { 0.0 } else { 100.0 })
+  expect ball.velocity.distance_to(point(if is_on_door { -85.0 } else { -88.0 }, along)) < 0.001
+}
+
 test "a collision with a door never makes energy" (x: i8, y: i8, along: u8, is_behind: Bool) {
   var door = Door(Fitting { ..latched, latch: none, motion: :two_way, weight: 0.5 })
   var ball = Ball {

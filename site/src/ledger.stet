@@ -2,7 +2,7 @@
 import ./geometry { Vector }
 import ./plan { Room }
 
-// `ball` counts from 1.
+// `ball` counts from 1, and is 0 for a guest who was awake before the first.
 pub type Status = waiting | served(ball: Int) | asleep | woken(ball: Int)
 
 // A bang is heard as far as its reach, and through walls.
@@ -89,4 +89,12 @@ pub fn Ledger.receive(edit self, index: Size, ball: Int) {
     :asleep => @entries[index].status = :woken(ball)
     else => return
   }
+}
+
+// Enters a sleeper who was woken earlier in a night shift. The guests whom a shot woke are found by
+// its ball's number, so this one gets a number that no ball has, and isn't blamed on the next.
+pub fn Ledger.wake_before_play(edit self, index: Size) {
+  require index < @entries.size
+
+  if @entries[index].status == :asleep { @entries[index].status = :woken(0) }
 }
