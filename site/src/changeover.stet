@@ -6,8 +6,8 @@
 // closed or another begins. The only other shift that's dropped is a damaged one, in logbook.parse.
 import widgets/dialog
 import ./bookkeeper
-import ./commands
 import ./duty
+import ./focus
 import ./roster { NightNumber }
 import ./shift { Shift }
 
@@ -43,12 +43,12 @@ pub fn begin_from_picker(night: NightNumber, is_for_link: Bool) -> Bool {
 // If another tab has begun a shift meanwhile, this one joins it.
 pub fn begin_from_card(night: NightNumber) {
   _ = begin(night)
-  commands.resume_play()
+  focus.resume_play()
 }
 
 pub fn close_card() {
   bookkeeper.drop_shift(@book.serial)
-  commands.resume_play()
+  focus.resume_play()
 }
 
 pub action give_up() {
@@ -65,7 +65,7 @@ pub action give_up() {
 
   // Another tab may have finished the shift while the question was up.
   if is_sure and @can_give_up { bookkeeper.drop_shift(serial) }
-  commands.resume_play()
+  focus.resume_play()
 }
 
 // If another shift has taken the place of the one that was asked about, this asks again.
@@ -83,7 +83,7 @@ pub action follow_link(night: NightNumber) {
       is_destructive: true,
     )
 
-    commands.resume_play()
+    focus.resume_play()
     if not is_sure or begin(night, giving_up: serial) { return }
   }
 }

@@ -1,8 +1,8 @@
 // All that can be done by a key or by one of the desk's buttons.
-import browser
 import widgets/shortcuts { Command }
 import ./ball { Aim }
 import ./duty
+import ./focus
 import ./gesture
 import ./session
 
@@ -40,28 +40,10 @@ pub fn run(deed: Deed) {
     :start_over => session.make(:start_over)
   }
 
-  if deed.is_second_chance() { resume_play() }
-}
-
-// Space presses whichever button has the focus, and the next thing to do is to bowl. Window.focus
-// would scroll to the button, which on a phone takes the plan out of sight.
-pub action resume_play() {
-  restart if running
-
-  await next_draw()
-  document.element("button#bowl").focus(prevent_scroll: true)
+  if deed.is_second_chance() { focus.resume_play() }
 }
 
 fn nudge(degrees: F64, power: F64) {
   aim = Aim.nearest(session.aim.degrees + degrees, F64(session.aim.power) + power)
   session.make(:set_aim(aim))
-}
-
-// A control that acts on a key by itself keeps that key from the shortcuts.
-pub fn keep_arrows(event: KeyEvent) {
-  if event.key.starts_with("Arrow") { event.stop_propagation() }
-}
-
-pub fn keep_space(event: KeyEvent) {
-  if event.key == " " { event.stop_propagation() }
 }

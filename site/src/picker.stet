@@ -2,7 +2,7 @@
 // night is refused.
 import ./bookkeeper
 import ./changeover
-import ./commands
+import ./focus
 import ./roster { last_night }
 
 const out_of_range = "A night is a whole number from 1 to {last_night}."
@@ -33,7 +33,7 @@ pub fn submit(typed: Str) {
 
 pub fn close() {
   @shown = none
-  commands.resume_play()
+  focus.resume_play()
 }
 
 fn refuse(reason: Str) {

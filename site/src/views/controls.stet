@@ -1,6 +1,7 @@
 // The sliders and the button, which do all that a drag on the plan does.
 import ../ball { Aim, least_power, widest_angle }
 import ../commands
+import ../focus
 import ../session
 
 fn describe(degrees: F64) -> Text {
@@ -12,7 +13,7 @@ pub view Controls() {
   live aim = session.aim
 
   <div class="controls">
-    <label on.keydown={commands.keep_arrows(event)}>
+    <label on.keydown={focus.keep_arrows(event)}>
       <span>"Aim" <b>{describe(@aim.degrees)}</b></span>
       <input
         type="range"
@@ -25,7 +26,7 @@ pub view Controls() {
         on.input={session.make(:set_aim(Aim.nearest(value, F64(@aim.power))))}
       />
     </label>
-    <label on.keydown={commands.keep_arrows(event)}>
+    <label on.keydown={focus.keep_arrows(event)}>
       <span>"Power" <b>"{@aim.power}"</b></span>
       <input
         type="range"

@@ -1,6 +1,7 @@
 // The porter's desk, with the score and the ledger.
 import icons { Icon }
 import ../commands
+import ../focus
 import ../ledger { Entry, Status }
 import ../ordinary
 import ../progress
@@ -39,7 +40,7 @@ pub view Remark(words: Str) {
 }
 
 view Tools() {
-  <div class="tools" on.keydown={commands.keep_space(event)}>
+  <div class="tools" on.keydown={focus.keep_space(event)}>
     <button disabled={not ordinary.visit.can_take_back()} on.click={commands.run(:take_back)}>
       <Icon name={icons.undo_2}/>"Take back"
     </button>

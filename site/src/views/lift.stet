@@ -1,7 +1,7 @@
 // The lift's buttons, which choose a floor.
 import widgets/tabs
-import ../commands
 import ../duty
+import ../focus
 import ../gesture
 import ../floors { floors }
 import ../progress
@@ -24,8 +24,8 @@ pub view Lift() {
       gesture.call_off()
       session.make(:ride_to(value))
     }
-    on.mouseup={commands.resume_play()}
-    on.keydown={commands.keep_arrows(event)}
+    on.mouseup={focus.resume_play()}
+    on.keydown={focus.keep_arrows(event)}
   >
     view label(level) {
       <span class="lamp">"{level + 1}"</span>

@@ -3,6 +3,7 @@ import icons { Icon }
 import widgets/dialog
 import ../commands
 import ../floors { floors }
+import ../focus
 import ../ordinary
 import ../progress
 import ../score { Score }
@@ -50,7 +51,7 @@ pub view Result(score: Score) {
 
 fn play_next_floor() {
   session.make(:ride_to((session.level + 1) % floors.size))
-  commands.resume_play()
+  focus.resume_play()
 }
 
 view Star(is_earned: Bool, words: Str) {

@@ -2,8 +2,8 @@
 import icons { Icon }
 import widgets/dialog
 import ../bookkeeper
-import ../commands
 import ../duty
+import ../focus
 import ../gesture
 import ../picker { Picker }
 
@@ -12,10 +12,10 @@ pub view ShiftButton() {
     gesture.call_off()
     if bookkeeper.book.shift is none { return picker.open() }
     if duty.is_on { duty.leave() } else { duty.resume() }
-    commands.resume_play()
+    focus.resume_play()
   }
 
-  <button class="switch" on.click={press()} on.keydown={commands.keep_space(event)}>
+  <button class="switch" on.click={press()} on.keydown={focus.keep_space(event)}>
     <Icon name={if duty.is_on { icons.door_open } else { icons.moon_star }}/>
     if duty.is_on {
       "Leave shift"

@@ -1,7 +1,7 @@
 // The porter's desk during a night shift, with the waiting calls and the totals.
 import icons { Icon }
 import ../changeover
-import ../commands
+import ../focus
 import ../remarks { shift_remark }
 import ../replay
 import ../roster
@@ -30,7 +30,7 @@ pub view ShiftDesk(shift: Shift) {
       <button
         disabled={not changeover.can_give_up}
         on.click={changeover.give_up()}
-        on.keydown={commands.keep_space(event)}
+        on.keydown={focus.keep_space(event)}
       >
         <Icon name={icons.flag}/>"Give up"
       </button>

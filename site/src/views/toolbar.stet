@@ -1,7 +1,7 @@
 // The buttons for sound and for help.
 import icons { Icon }
 import widgets/tooltips
-import ../commands
+import ../focus
 import ../sound
 import ./help { Help }
 
@@ -10,17 +10,17 @@ pub view Toolbar() {
 
   fn close_help() {
     @shows_help = false
-    commands.resume_play()
+    focus.resume_play()
   }
 
-  <div class="row" on.keydown={commands.keep_space(event)}>
+  <div class="row" on.keydown={focus.keep_space(event)}>
     <button
       class="icon ghost"
       aria-label="Sound"
       aria-pressed={sound.is_on}
       data-tip={if sound.is_on { "Sound is on" } else { "Sound is off" }}
       on.click={sound.toggle()}
-      on.mouseup={commands.resume_play()}
+      on.mouseup={focus.resume_play()}
     >
       <Icon name={if sound.is_on { icons.volume_2 } else { icons.volume_x }}/>
     </button>
