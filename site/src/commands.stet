@@ -20,6 +20,15 @@ const all: List<Command<Deed>> = [
   Command { id: :start_over, label: "Start over", keys: "r" },
 ]
 
+// The Bowl button has the focus during play, so the keys that press a button bowl too.
+const button_keys: List<Text> = ["space", "enter"]
+
+// `key` is named as the browser names it.
+pub fn is_bowling_key(key: Str) -> Bool {
+  name: Text = if key == " " { "space" } else { key.lower_ascii() }
+  button_keys.has(name) or all.any(command => command.id == :bowl and command.keys == name)
+}
+
 fn Deed.is_second_chance(self) -> Bool { self is :take_back | :hint | :start_over }
 
 // A night shift ignores second chances, so their keys are neither listed nor taken there.

@@ -1,5 +1,4 @@
-// Aiming by pressing on the plan, dragging, and letting go.
-import browser
+// Aiming by pressing on the plan, dragging, and letting go. presses.stet calls off a pinch.
 import ./ball { Aim }
 import ./geometry { Vector, point }
 import ./plan
@@ -45,20 +44,6 @@ pub fn bowl() {
 
 pub fn call_off() {
   if @drag.take() is some(held) { session.make(:set_aim(held.aim_before)) }
-}
-
-// A finger is primary only if no other was on the screen when it landed. Any other calls the shot
-// off, wherever it lands, and doesn't reach the plan to begin a drag of its own.
-task call_off_on_pinching {
-  window.on_pointerdown(
-    event => if not event.is_primary {
-      call_off()
-      event.stop_propagation()
-    },
-    capture: true,
-  )
-
-  await until false
 }
 
 // A button that's let go in another window is never reported.

@@ -1,7 +1,10 @@
-// Keeps one press to one deed, as dialogs come and go under it. This listens on the window, ahead
-// of every handler, so it covers each dialog and control without their help.
+// Keeps one press to one deed: a double click, a held key and a pinch bowl no stray ball, and a
+// press does nothing to a dialog that came after it. This listens on the window, ahead of every
+// handler, so it covers each dialog and control without their help.
 import browser
+import ./commands
 import ./geometry { Vector, point }
+import ./gesture
 
 // A press this soon after a click that closed a dialog, and within this many pixels of it, is the
 // second half of a double click.
@@ -44,8 +47,7 @@ fn begin_key(event: KeyboardEvent) {
     return
   }
 
-  // Outside a dialog, a repeat of these would bowl another ball.
-  would_bowl = event.key is " " | "Enter" and open_dialogs().is_empty()
+  would_bowl = commands.is_bowling_key(event.key) and open_dialogs().is_empty()
   if would_bowl or @held_keys.get(event.code) != open_dialogs() { ignore(event) }
 }
 
@@ -60,7 +62,12 @@ fn begin_press(event: browser.PointerEvent) {
     and click.dialogs.any(dialog => not dialogs.has(dialog))
     and place_of(event).distance_to(place_of(click.event)) <= echo_reach
   @press = Press { dialogs, is_echo }
-  if is_echo { event.stop_propagation() }
+
+  // A finger is primary only if no other was on the screen when it landed. Any other calls the shot
+  // off, wherever it lands, and doesn't reach the plan to begin a drag of its own.
+  is_pinch = not event.is_primary
+  if is_pinch { gesture.call_off() }
+  if is_echo or is_pinch { event.stop_propagation() }
 }
 
 // A finger clicks whatever is under it as it lifts, which may be a card that has opened since.
