@@ -1,13 +1,13 @@
 import math { pi }
-import test_tabs { BoundingBox, BrowserTab, becomes_true, css, open_blank_tab, open_tab, wait }
+import test_tabs { BoundingBox, BrowserTab, becomes_true, css, open_tab, wait }
 import ./door { Door }
 import ./floors { floors }
 import ./geometry { Area, area }
 import ./alley { Event, Alley }
 import ./views/svg
 import ./playing {
-  aim_shown, bowl, finish_shot, go_to, is_inside, latches, open_game, remark, rooms, score,
-  take_aim,
+  aim_shown, bowl, finish_shot, go_to, is_inside, latches, open_game, open_phone, remark, rooms,
+  score, take_aim, totals,
 }
 
 with test_tabs
@@ -361,6 +361,12 @@ test "a floor can be played with the sound on, and once it's off it stays off" {
   expect tab.attribute("Sound", "aria-pressed") == "false"
 }
 
+test "a shift's ball can be bowled with the sound on" {
+  tab = open_tab("/?night=1")
+  bowl(tab, -39, 50)
+  expect tab.attribute("Sound", "aria-pressed") == "true" and totals(tab) == [1, 0, 0, 1]
+}
+
 test "the help explains every kind of door, and keys don't play behind it" {
   tab = open_game()
   tab.click("How to play")
@@ -383,16 +389,13 @@ test "the page fits a phone, either way up" {
 }
 
 test "the top floor's button is in sight on a small phone" {
-  tab = open_game()
-  tab.resize(320, 568)
+  tab = open_phone(has_touch: false)
   lamp = tab.bounding_box(css(".lamp", text: "8"))
   expect lamp.x + lamp.width <= 320.0
 }
 
 test "no button covers the game's title on an upright phone" {
-  tab = open_blank_tab()
-  if each(true, false) { tab.add_touch_screen() }
-  tab.visit(each("/", "/?night=1"))
+  tab = open_phone(each("/", "/?night=1"), has_touch: each(true, false))
   for width in [320, 340, 360, 384, 385, 430] {
     tab.resize(width, 568)
     heading = tab.bounding_box(css("h1"))
@@ -402,8 +405,7 @@ test "no button covers the game's title on an upright phone" {
 }
 
 test "the ball is in sight on a small phone" {
-  tab = open_game()
-  tab.resize(320, 568)
+  tab = open_phone(has_touch: false)
   ball = tab.bounding_box(css(".ball"))
   expect ball.y + ball.height <= 568.0
 }
@@ -419,9 +421,7 @@ fn expect_whole_plan(tab: BrowserTab, width: Int, height: Int) {
 
 test "every floor shows its whole plan on an upright phone of any size" {
   set_time_limit(120s)
-  tab = open_blank_tab()
-  if each(true, false) { tab.add_touch_screen() }
-  tab.visit("/")
+  tab = open_phone(has_touch: each(true, false))
   go_to(tab, each(1..=8))
   for width in [320, 360, 430, 560] {
     for height in 568..=952 by 24 {
@@ -432,8 +432,7 @@ test "every floor shows its whole plan on an upright phone of any size" {
 }
 
 test "the whole plan stays in sight when the focus goes back to the game" {
-  tab = open_game()
-  tab.resize(320, 568)
+  tab = open_phone(has_touch: false)
   go_to(tab, 4)
   expect_whole_plan(tab, 320, 568)
   tab.click("How to play")

@@ -4,7 +4,7 @@ import ./geometry { Line, edges }
 import ./alley { Event, Alley }
 import ./watching { crosses, gap, watch_shot }
 
-type Level = Int where 0 <= it < 8
+pub type Level = Int where 0 <= it < 8
 
 expect floors.size == 8
 

@@ -1,15 +1,10 @@
-import test_tabs { BrowserTab, css, open_tab, role, wait }
-import ./logbook
+import test_tabs { css, role, wait }
 import ./playing {
-  begin_night, bowl, calls, card, finish_night_one, go_to, open_card, open_game, open_shift,
-  start_shot, takings, title, totals,
+  begin_night, bowl, calls, card, go_to, open_card, open_game, open_shift, save_night_one, saved,
+  saved_book, takings, title, totals,
 }
 
 with test_tabs
-
-fn saved(tab: BrowserTab) -> Text? { tab.stored(:unsent, "shift") }
-
-fn best(tab: BrowserTab, night: Int) -> Int? { (try logbook.parse(try saved(tab))).best.get(night) }
 
 test "a link goes straight into its night" {
   tab = open_game("/?night=42")
@@ -35,11 +30,10 @@ test "a link keeps the stars, and the address has the night only while the shift
 
 test "a night from its link is the night from the picker, and plays the same by the keys" {
   night = each(1, 2, 42, 9999)
-  (linked, picked) = (open_tab("/?night={night}"), open_tab("/", browser: "other"))
+  (linked, picked) = (open_game("/?night={night}"), open_game(browser: "other"))
   begin_night(picked, night)
   expect saved(linked) == saved(picked) and linked.screen() == picked.screen()
   for tab in [linked, picked] {
-    tab.store(:local, "muted", "true")
     tab.set_frame_rate(10)
     for key in ["left", "up", "h", "space"] { tab.press(key) }
   }
@@ -132,17 +126,17 @@ test "a link to another night asks first, and a no leaves the shift as it was" {
   if was_left { tab.click("Leave shift") }
   (before, address) = (saved(tab), tab.address())
   tab.visit("/?night=42")
-  expect card(tab).starts_with("give up night 1 for night 42?") and tab.address() == address
+  expect card(tab)[0] == "Give up night 1 for night 42?" and tab.address() == address
   expect tab.is_focused("Keep night 1")
   if each(true, false) { tab.click("Keep night 1") } else { tab.press("escape") }
-  expect card(tab) == "" and saved(tab) == before and tab.address() == address
+  expect card(tab).is_empty() and saved(tab) == before and tab.address() == address
   expect tab.is_visible("Resume shift") == was_left and tab.is_focused("Bowl")
 }
 
 test "a link asks even before it replaces a shift with no balls" {
   tab = open_game("/?night=5")
   tab.visit("/?night=6")
-  expect card(tab).starts_with("give up night 5 for night 6?")
+  expect card(tab)[0] == "Give up night 5 for night 6?"
 }
 
 test "a yes gives up the shift in every tab, records nothing, and begins the link's night" {
@@ -151,7 +145,9 @@ test "a yes gives up the shift in every tab, records nothing, and begins the lin
   tab = open_game("/?night=42")
   tab.click("Give up night 1")
   expect calls(tab) == "101 at 10, 102 at 10, 104 at 10" and totals(tab) == [0, 0, 0, 0]
-  expect tab.address() == "/?night=42" and best(tab, 1) is none and tab.is_focused("Bowl")
+  expect tab.address() == "/?night=42"
+    and saved_book(tab).best.get(1) is none
+    and tab.is_focused("Bowl")
   expect first.address() == "/?night=42" and calls(first) == calls(tab)
 }
 
@@ -163,23 +159,23 @@ test "a late yes doesn't give up a shift that it wasn't asked about" {
   begin_night(quick, 2)
   before = saved(quick)
   slow.click("Give up night 1")
-  expect card(slow).starts_with("give up night 2 for night 42?") and saved(quick) == before
+  expect card(slow)[0] == "Give up night 2 for night 42?" and saved(quick) == before
 }
 
 test "a shift that's finished while the question is up keeps its best" {
   _ = open_shift()
   tab = open_game("/?night=42")
-  finish_night_one(tab)
+  save_night_one(tab)
   tab.click("Back to the floors")
   tab.click("Give up night 1")
-  expect tab.texts(css("aside h3")) == ["Night 42"] and best(tab, 1) == 76
+  expect tab.texts(css("aside h3")) == ["Night 42"] and saved_book(tab).best.get(1) == 76
 }
 
 test "a finished shift keeps its card through a reload, and through its own link in a new tab" {
   first = open_card()
   first.reload()
   for tab in [first, open_game("/?night=1")] {
-    expect card(tab).starts_with("night 1 is over takings of 76") and tab.address() == "/?night=1"
+    expect card(tab)[..2] == ["Night 1 is over", "Takings of 76"] and tab.address() == "/?night=1"
   }
 }
 
@@ -188,8 +184,8 @@ test "a finished shift gives way to another night's link, and keeps its best" {
   is_new_tab = each(true, false)
   if not is_new_tab { first.visit("/?night=2") }
   tab = if is_new_tab { open_game("/?night=2") } else { first }
-  expect card(tab) == "" and calls(tab) == "105 at 10, 102 at 10, 701 at 10"
-  expect first.address() == "/?night=2" and best(tab, 1) == 76
+  expect card(tab).is_empty() and calls(tab) == "105 at 10, 102 at 10, 701 at 10"
+  expect first.address() == "/?night=2" and saved_book(tab).best.get(1) == 76
 }
 
 test "each tab's address names the night on its own screen" {

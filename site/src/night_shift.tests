@@ -1,9 +1,8 @@
-import test_tabs { BoundingBox, BrowserTab, becomes_true, css, open_blank_tab, role, wait }
-import ./first_night { whole_night }
+import test_tabs { BoundingBox, BrowserTab, becomes_true, css, role, wait }
 import ./playing {
-  aim_shown, take_aim, begin_night, bowl, calls, card, close_by, finish_shot, go_to, is_inside,
-  is_rolling, latches, open_game, open_shift, remark, rooms, score, start_shot, takings, title,
-  totals, waste_balls,
+  aim_shown, begin_night, bowl, calls, card, close_by, finish_shot, go_to, is_inside, is_rolling,
+  latches, open_game, open_phone, open_shift, phone_screen, play_night_one, remark, rooms, score,
+  start_shot, take_aim, takings, title, totals, waste_balls,
 }
 
 with test_tabs
@@ -153,14 +152,9 @@ test "a reload keeps the shift's floor, and doesn't resume a shift that was left
 test "a whole night ends in a card, earns no star, and keeps its best through a worse one" {
   set_time_limit(120s)
   tab = open_shift()
-  for row in whole_night {
-    go_to(tab, row.floor)
-    bowl(tab, row.degrees, row.power)
-    expect takings(tab) == "{row.takings}" and calls(tab) == row.waiting
-  }
-
-  expect card(tab)
-    == "night 1 is over takings of 76 served 10 missed 0 woken 0 balls 13 your best on this night is 76."
+  play_night_one(tab)
+  expect card(tab).join(" ")
+    == "Night 1 is over Takings of 76 Served 10 Missed 0 Woken 0 Balls 13 Your best on this night is 76."
   close_by(tab, "Same night again")
   expect title(tab) == "Floor 1 Push" and tab.is_focused("Bowl")
   waste_balls(tab, 20)
@@ -169,10 +163,10 @@ test "a whole night ends in a card, earns no star, and keeps its best through a 
   expect calls(tab) == "302 at 10"
   waste_balls(tab, 9)
   start_shot(tab, 0, 10)
-  expect card(tab) == "" and tab.is_disabled("Give up")
+  expect card(tab).is_empty() and tab.is_disabled("Give up")
   finish_shot(tab)
-  expect card(tab)
-    == "night 1 is over takings of 0 served 0 missed 10 woken 0 balls 40 your best on this night is 76."
+  expect card(tab).join(" ")
+    == "Night 1 is over Takings of 0 Served 0 Missed 10 Woken 0 Balls 40 Your best on this night is 76."
 
   close_by(tab, "Back to the floors")
   go_to(tab, 3)
@@ -185,16 +179,16 @@ test "a whole night ends in a card, earns no star, and keeps its best through a 
 test "a reload during the last shot comes back to the card, and night 9999 has no next" {
   set_time_limit(120s)
   tab = open_shift(9998)
-  while card(tab) == "" {
+  while card(tab).is_empty() {
     start_shot(tab, 0, 10)
     tab.reload()
   }
 
-  expect card(tab).ends_with("your best on this night is 0.")
+  expect card(tab).last() == "Your best on this night is 0."
   close_by(tab, "Next night")
   expect calls(tab) == "104 at 10, 105 at 10, 101 at 10"
-  while card(tab) == "" { waste_balls(tab, 1) }
-  expect card(tab).starts_with("night 9999 is over")
+  while card(tab).is_empty() { waste_balls(tab, 1) }
+  expect card(tab)[0] == "Night 9999 is over"
   expect tab.texts(css("dialog button")) == ["Same night again", "Share", "Back to the floors"]
 }
 
@@ -290,10 +284,7 @@ test "the plan shows each waiting room's tip, which stands until the doors are s
 
 test "the calls, the takings and the whole plan are in sight on an upright phone of any size" {
   set_time_limit(120s)
-  tab = open_blank_tab()
-  if each(true, false) { tab.add_touch_screen() }
-  tab.resize(320, 568)
-  tab.visit("/")
+  tab = open_phone(has_touch: each(true, false))
   begin_night(tab, each(1, 9999))
   tab.set_frame_rate(10)
   tab.press("space")
@@ -314,8 +305,8 @@ test "the calls, the takings and the whole plan are in sight on an upright phone
 }
 
 test "on a small phone, the plan comes back into sight on leaving a shift or giving it up" {
-  tab = open_shift()
-  tab.resize(320, 568)
+  tab = open_phone(has_touch: false)
+  begin_night(tab, 1)
   if each(true, false) {
     tab.click("Leave shift")
   } else {
@@ -323,8 +314,7 @@ test "on a small phone, the plan comes back into sight on leaving a shift or giv
     tab.click("Give up the shift")
   }
 
-  screen = BoundingBox { x: 0.0, y: 0.0, width: 320.0, height: 568.0 }
-  expect is_inside(tab.bounding_box(css(".stage")), screen)
+  expect is_inside(tab.bounding_box(css(".stage")), phone_screen)
 }
 
 test "the help explains the shift, and lists only the keys that work" {

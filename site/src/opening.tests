@@ -1,6 +1,5 @@
 import test_tabs { css }
-import ./logbook
-import ./playing { calls, open_game, title, totals }
+import ./playing { calls, open_game, saved_book, title, totals }
 
 with test_tabs
 
@@ -31,7 +30,7 @@ test "what a browser has already saved opens where the bowler left it, and is le
   expect title(tab) == "Floor 7 Relay" and tab.texts(css("aside h3")) == ["Night 2"]
   expect totals(tab) == [0, 0, 0, 1] and calls(tab) == "105 at 9, 102 at 9, 701 at 9"
   for (key, text) in earlier_saves { expect tab.stored(:unsent, key) == text }
-  expect logbook.parse(tab.stored(:unsent, "shift") else "")?.best.get(1) == 76
+  expect saved_book(tab).best.get(1) == 76
   tab.click("Leave shift")
   expect tab.texts(css(".stars b"))[0] == "★★★"
 }

@@ -1,37 +1,47 @@
 // What the page's tests do again and again.
 import json
-import test_tabs { BoundingBox, BrowserTab, becomes_true, css, open_blank_tab, open_tab, wait }
+import test_tabs { BoundingBox, BrowserTab, becomes_true, css, open_blank_tab, wait }
 import ./first_night { whole_night }
 import ./floors { shot }
 import ./logbook { Delivery, Logbook }
 
+// test_tabs opens a tab in this browser unless it's given another.
+const own_browser = "tab"
+
 // With the sound off, a test can run in the simulated browser, which is quicker.
-pub fn open_game(address: Str = "/") -> BrowserTab {
-  tab = open_tab(address)
+fn open_quiet_tab(browser: Str) -> BrowserTab {
+  tab = open_blank_tab(browser: browser)
   tab.store(:local, "muted", "true")
   tab
 }
 
-pub fn open_phone(address: Str) -> BrowserTab {
-  tab = open_blank_tab()
-  tab.add_touch_screen()
-  tab.resize(320, 568)
-  tab.store(:local, "muted", "true")
+pub fn open_game(address: Str = "/", browser: Str = own_browser) -> BrowserTab {
+  tab = open_quiet_tab(browser)
   tab.visit(address)
   tab
 }
 
+// The smallest phone that the game has to fit, held upright.
+pub fn open_phone(address: Str = "/", has_touch: Bool = true) -> BrowserTab {
+  tab = open_quiet_tab(own_browser)
+  if has_touch { tab.add_touch_screen() }
+  tab.resize(320, 568)
+  tab.visit(address)
+  tab
+}
+
+pub const phone_screen = BoundingBox { x: 0.0, y: 0.0, width: 320.0, height: 568.0 }
+
 // A browser that has only what's sure to outlast a kill of this tab's, which is the area :unsent.
 pub fn open_after_kill(tab: BrowserTab, address: Str) -> BrowserTab {
   // A test can reach that area only through a tab that has the page.
-  filler = open_tab("/", browser: "killed")
-  filler.store(:local, "muted", "true")
+  filler = open_game(browser: "killed")
   for key in tab.stored_keys(:unsent) {
     filler.store(:unsent, key, tab.stored(:unsent, key), is_heard: false)
   }
 
   filler.close()
-  open_tab(address, browser: "killed")
+  open_game(address, browser: "killed")
 }
 
 pub fn take_aim(tab: BrowserTab, degrees: F64, power: Int) {
@@ -83,8 +93,17 @@ pub fn open_shift(night: Int = 1) -> BrowserTab {
   tab
 }
 
-// Plays the first balls of the night 1 that takes 76, as if another tab had bowled them.
-pub fn play_night_one(tab: BrowserTab, balls: Int) {
+// Bowls the first balls of the night 1 that takes 76, and reads the desk after each.
+pub fn play_night_one(tab: BrowserTab, balls: Int = whole_night.size) {
+  for row in whole_night[..balls] {
+    go_to(tab, row.floor)
+    bowl(tab, row.degrees, row.power)
+    expect takings(tab) == "{row.takings}" and calls(tab) == row.waiting
+  }
+}
+
+// Saves those balls, as if another tab had bowled them. That's far quicker than playing them.
+pub fn save_night_one(tab: BrowserTab, balls: Int = whole_night.size) {
   var book = Logbook()
   expect book.begin(1)
   for i, row in whole_night[..balls] {
@@ -95,11 +114,17 @@ pub fn play_night_one(tab: BrowserTab, balls: Int) {
   tab.store(:unsent, "shift", json.encode(book))
 }
 
-pub fn finish_night_one(tab: BrowserTab) { play_night_one(tab, whole_night.size) }
+// The logbook's text, as the browser has it.
+pub fn saved(tab: BrowserTab) -> Text? { tab.stored(:unsent, "shift") }
+
+pub fn saved_book(tab: BrowserTab) -> Logbook {
+  text = saved(tab) else panic("nothing is saved")
+  logbook.parse(text) else panic("the logbook can't be read")
+}
 
 pub fn open_card() -> BrowserTab {
   tab = open_shift()
-  finish_night_one(tab)
+  save_night_one(tab)
   tab
 }
 
@@ -124,9 +149,8 @@ pub fn waste_balls(tab: BrowserTab, balls: Int) {
   for _ in 0..balls { bowl(tab, 0, 10) }
 }
 
-pub fn card(tab: BrowserTab) -> Text {
-  tab.texts(css("dialog :is(h2, p, dt, dd)")).join(" ").lower_ascii()
-}
+// The lines of the card or the question that's up, if any.
+pub fn card(tab: BrowserTab) -> List<Text> { tab.texts(css("dialog :is(h2, p, li, dt, dd)")) }
 
 pub fn title(tab: BrowserTab) -> Text { tab.texts(css(".title > h2")).join("") }
 

@@ -1,10 +1,9 @@
 // One press does one thing, as dialogs come and go under it.
 import test_tabs { BrowserTab, becomes_true, css, wait }
-import ./first_night { whole_night }
 import ./geometry { Vector, point }
 import ./playing {
-  bowl, calls, card, finish_night_one, finish_shot, go_to, is_rolling, open_card, open_game,
-  open_phone, play_night_one, score, start_shot, take_aim, takings, title, totals,
+  bowl, calls, card, finish_shot, go_to, is_rolling, open_card, open_game, open_phone,
+  play_night_one, save_night_one, score, start_shot, take_aim, takings, title, totals,
 }
 
 with test_tabs
@@ -87,10 +86,10 @@ type Scene =
   | overtaken_question
 
 fn open_scene(scene: Scene, hand: Hand) -> BrowserTab {
-  tab = if hand == :finger { open_phone("/") } else { open_game() }
+  tab = if hand == :finger { open_phone() } else { open_game() }
   tab.set_frame_rate(10)
   if scene is not :help | :picker | :floor_card { tab.visit("/?night=1") }
-  if scene is :shift_card | :picker_over_card { finish_night_one(tab) }
+  if scene is :shift_card | :picker_over_card { save_night_one(tab) }
   match scene {
     :help => tab.click("How to play")
     :picker => tab.click("Night shift")
@@ -191,13 +190,10 @@ fn bowl_by_held_space(tab: BrowserTab, degrees: F64, power: Int) {
 test "Space that's held through a shift's last ball leaves the card, and a fresh press goes on" {
   set_time_limit(120s)
   tab = open_game("/?night=1")
-  for row in whole_night[..12] {
-    go_to(tab, row.floor)
-    bowl(tab, row.degrees, row.power)
-  }
-
+  play_night_one(tab, balls: 12)
   bowl_by_held_space(tab, 50, 50)
-  expect card(tab).starts_with("night 1 is over takings of 76 served 10 missed 0 woken 0 balls 13")
+  expect card(tab).join(" ")
+    == "Night 1 is over Takings of 76 Served 10 Missed 0 Woken 0 Balls 13 Your best on this night is 76."
   tab.press("space")
   expect tab.texts(css("aside h3")) == ["Night 2"] and not is_rolling(tab)
   expect totals(tab) == [0, 0, 0, 0] and calls(tab) == "105 at 10, 102 at 10, 701 at 10"
@@ -207,15 +203,15 @@ test "Space that's held through a floor's last ball leaves its card too" {
   tab = open_game()
   bowl(tab, 1, 62)
   bowl_by_held_space(tab, -39, 50)
-  expect card(tab).starts_with("floor 1 · push impeccable service")
+  expect card(tab)[..2] == ["Floor 1 · Push", "Impeccable service"]
   tab.press("space")
-  expect title(tab) == "Floor 2 Swing" and card(tab) == "" and not is_rolling(tab)
+  expect title(tab) == "Floor 2 Swing" and card(tab).is_empty() and not is_rolling(tab)
 }
 
 // Bowls the ball that ends a floor or a shift, and returns before its card has come.
 fn start_last_ball(is_shift: Bool) -> BrowserTab {
   tab = open_game(if is_shift { "/?night=1" } else { "/" })
-  if is_shift { play_night_one(tab, 12) }
+  if is_shift { save_night_one(tab, balls: 12) }
   (floor, degrees, power) = if is_shift { (3, 50.0, 50) } else { (4, -2.0, 80) }
   go_to(tab, floor)
   start_shot(tab, degrees, power)
@@ -232,9 +228,9 @@ test "no key that went down before a card opened does anything to it" {
   tab.key_repeat(key)
   expect tab.texts(css(":focus")) == focused
   repeat_and_let_go(tab, key)
-  expect card(tab) != "" and tab.screen() == before
+  expect not card(tab).is_empty() and tab.screen() == before
   tab.press("escape")
-  expect card(tab) == ""
+  expect card(tab).is_empty()
 }
 
 test "nor does a finger or a mouse button, where the card's button will be or outside the card" {
@@ -250,7 +246,7 @@ test "nor does a finger or a mouse button, where the card's button will be or ou
   tab.set_frame_rate(4)
   expect becomes_true(15s, () => tab.count(css(".ball.spent")) == 1)
   hold(tab, hand, place)
-  expect becomes_true(15s, () => card(tab) != "")
+  expect becomes_true(15s, () => not card(tab).is_empty())
   before = tab.screen()
   let_go(tab, hand)
   expect tab.screen() == before
@@ -259,7 +255,7 @@ test "nor does a finger or a mouse button, where the card's button will be or ou
 test "a fresh tap outside a shift's card closes it" {
   tab = open_card()
   press_at(tab, :finger, point(200, 400))
-  expect card(tab) == "" and tab.is_visible("Night shift")
+  expect card(tab).is_empty() and tab.is_visible("Night shift")
 }
 
 test "a key that closes a dialog does no more, however long it's held" {

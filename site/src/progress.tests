@@ -1,12 +1,10 @@
 import test_tabs { BrowserTab, becomes_true, css, open_blank_tab, wait }
 import ./playing {
-  bowl, close_by, finish_shot, go_to, open_after_kill, open_game, remark, score, start_shot,
+  bowl, card, close_by, finish_shot, go_to, open_after_kill, open_game, remark, score, start_shot,
   take_aim, title,
 }
 
 with test_tabs
-
-fn card(tab: BrowserTab) -> List<Text> { tab.texts(css("dialog :is(h2, li, .total)")) }
 
 fn lift_stars(tab: BrowserTab) -> List<Int> {
   tab.texts(css(".stars b")).map(stars => stars.char_count())
@@ -22,6 +20,7 @@ test "a quiet floor in par earns three stars, which are kept after a reload" {
   tab = open_game()
   serve_first_floor(tab, 65)
   expect card(tab) == [
+    "Floor 1 · Push",
     "Impeccable service",
     "Star: Every room served",
     "Star: Nobody woken",
@@ -55,12 +54,13 @@ test "the lift reads out each floor's stars, and a reload keeps only the best sc
 test "a noisy floor over par earns one star, and doesn't replace a better score" {
   tab = open_game()
   serve_first_floor(tab, 80)
-  expect card(tab)[..3]
+  expect card(tab)[1..4]
     == ["Very good service", "Star: Every room served", "No star: 1 guest woken"]
   tab.click("Play again")
   bowl(tab, 0, 20)
   serve_first_floor(tab, 100)
   expect card(tab) == [
+    "Floor 1 · Push",
     "Service, of a sort", "Star: Every room served", "No star: 2 guests woken",
     "No star: 3 balls, par 2", "You have 2 of the hotel's 24 stars.",
   ]
@@ -78,7 +78,7 @@ test "with the card put away, the plan can be read, and no more balls are bowled
 
   tab.click("Take back")
   bowl(tab, -39, 50)
-  expect card(tab)[0] == "Impeccable service"
+  expect card(tab)[1] == "Impeccable service"
 }
 
 test "a bowler who takes the lift while the doors are still settling has the floor's stars" {
@@ -117,7 +117,7 @@ test "a finished floor comes back from Start over without its card, and keeps it
   tab.press("z")
   expect score(tab)[0] == "0 of 1" and lift_stars(tab) == [0, 0, 0, 3, 0, 0, 0, 0]
   bowl(tab, -2, 80)
-  expect card(tab)[0] == "Impeccable service"
+  expect card(tab)[1] == "Impeccable service"
 }
 
 type Leaving = by_lift | by_starting_over | by_taking_back | by_reloading | by_hiding
@@ -163,7 +163,7 @@ test "the whole hotel can be played through its controls" {
   tab = open_game()
   for level, floor in floors {
     for aim in floor.route { bowl(tab, aim.degrees, aim.power) }
-    expect card(tab)[4] == "You have {level * 3 + 3} of the hotel's 24 stars."
+    expect card(tab)[5] == "You have {level * 3 + 3} of the hotel's 24 stars."
     tab.click(if level < 7 { "Next floor" } else { "Back to floor 1" })
   }
 
@@ -184,7 +184,7 @@ test "floor 8 keeps the stars that it had, and four hints earn all three" {
     finish_shot(tab)
   }
 
-  expect card(tab)[3] == "Star: 4 balls, par 4" and lift_stars(tab)[7] == 3
+  expect card(tab)[4] == "Star: 4 balls, par 4" and lift_stars(tab)[7] == 3
 }
 
 test "two tabs that finish floors at the same time keep each other's stars" {
@@ -207,7 +207,7 @@ test "the game goes on when what's saved is unreadable, or nothing can be saved"
   tab.set_storage_full(true)
   go_to(tab, 4)
   bowl(tab, -2, 80)
-  expect card(tab)[3] == "Star: 1 ball, par 1"
+  expect card(tab)[4] == "Star: 1 ball, par 1"
 }
 
 test "a kill loses no floor's score, from the moment that its last room is served" {

@@ -1,5 +1,5 @@
 import ./first_night { whole_night }
-import ./floors { shot }
+import ./floors { Level, shot }
 
 fn bowl(edit shift: Shift, floor: Int, degrees: F64, power: Int) {
   shift.enter("{shift.balls.size}", outcome_of(shift, floor - 1, shot(degrees, power)))
@@ -53,8 +53,6 @@ test "a tip of 1 can still be earned, and the others are missed and sleep" {
   expect (shift.served(), shift.missed(), shift.takings()) == (1, 2, 1)
   expect calls(shift) == "103 at 10, 301 at 10, 601 at 10" and guests(shift)[3] == "asleep"
 }
-
-type Level = Int where 0 <= it < 8
 
 test "a floor that's laid out afresh for each ball plays like one that was kept" (
   level: Level,

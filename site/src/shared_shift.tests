@@ -1,13 +1,11 @@
 // One shift, seen from several tabs.
-import test_tabs { BrowserTab, css, open_tab, role, wait }
+import test_tabs { role, wait }
 import ./playing {
   begin_night, bowl, calls, finish_shot, go_to, open_after_kill, open_game, open_shift, rooms,
-  start_shot, takings, title, totals,
+  saved, start_shot, takings, title, totals,
 }
 
 with test_tabs
-
-fn saved(tab: BrowserTab) -> Text { tab.stored(:unsent, "shift") else panic("nothing is saved") }
 
 test "a second tab opens in the shift, and the first shows its ball" {
   first = open_shift()
@@ -33,8 +31,7 @@ test "balls that roll in three tabs at once each count once, and only one gets a
 }
 
 test "a tab that missed another's ball, or saved at the very same moment, undoes nothing" {
-  elsewhere = open_tab("/", browser: "other")
-  elsewhere.store(:local, "muted", "true")
+  elsewhere = open_game(browser: "other")
   begin_night(elsewhere, 1)
   bowl(elsewhere, -39, 50)
 
@@ -90,9 +87,10 @@ test "giving up ends the shift in every tab, and a late yes doesn't end the next
 }
 
 test "night 9999 has the same calls in two fresh browsers" {
-  tabs = [open_tab("/"), open_tab("/", browser: "other")]
+  tabs = [open_game(), open_game(browser: "other")]
   for tab in tabs { begin_night(tab, 9999) }
-  expect saved(tabs[0]) == saved(tabs[1]) and calls(tabs[1]) == "104 at 10, 105 at 10, 101 at 10"
+  expect saved(tabs[0]) is not none and saved(tabs[0]) == saved(tabs[1])
+  expect calls(tabs[1]) == "104 at 10, 105 at 10, 101 at 10"
 }
 
 test "a shift goes on when nothing can be saved" {
@@ -108,7 +106,8 @@ test "a shift goes on when nothing can be saved" {
 
 test "a saved shift that's damaged doesn't stop the game" {
   tab = open_shift()
-  tab.store(:unsent, "shift", each("not JSON", saved(tab).replace("102", "902")))
+  text = saved(tab) else panic("nothing is saved")
+  tab.store(:unsent, "shift", each("not JSON", text.replace("102", "902")))
   if each("plain address", "link") == "link" {
     tab.visit("/?night=1")
   } else {

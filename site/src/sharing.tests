@@ -1,12 +1,12 @@
 // Share, on the card that ends a shift.
 import json
-import test_tabs { BoundingBox, css, open_blank_tab }
+import test_tabs { css }
 import ./copier { Copier }
-import ./first_night { whole_night }
 import ./floors { shot }
 import ./logbook { Delivery }
 import ./playing {
-  bowl, calls, card, go_to, finish_night_one, is_inside, open_card, open_game, waste_balls,
+  bowl, calls, card, is_inside, open_card, open_game, open_phone, phone_screen, play_night_one,
+  save_night_one, saved_book, waste_balls,
 }
 
 with test_tabs
@@ -14,16 +14,12 @@ with test_tabs
 test "Share copies the takings and the whole link, and the address goes on to the next night" {
   set_time_limit(120s)
   tab = open_game("/?night=1")
-  for row in whole_night {
-    go_to(tab, row.floor)
-    bowl(tab, row.degrees, row.power)
-  }
-
+  play_night_one(tab)
   expect not tab.is_visible("Copied.")
   tab.click("Share")
   expect tab.copied()
     == "I took 76 on night 1 of Push, Pull and Revolve. https://page.test/?night=1"
-  expect card(tab).starts_with("night 1 is over") and tab.is_visible("Copied.")
+  expect card(tab)[0] == "Night 1 is over" and tab.is_visible("Copied.")
   tab.click("Next night")
   expect tab.address() == "/?night=2" and calls(tab) == "105 at 10, 102 at 10, 701 at 10"
 }
@@ -35,8 +31,8 @@ test "Share gives this shift's takings as the card writes them, and not the best
   tab.visit("/?night=1")
   bowl(tab, 0, 100)
   waste_balls(tab, 39)
-  expect card(tab)
-    == "night 1 is over takings of −15 served 0 missed 10 woken 3 balls 40 your best on this night is 76."
+  expect card(tab).join(" ")
+    == "Night 1 is over Takings of −15 Served 0 Missed 10 Woken 3 Balls 40 Your best on this night is 76."
   tab.click("Share")
   expect tab.copied()
     == "I took −15 on night 1 of Push, Pull and Revolve. https://page.test/?night=1"
@@ -44,7 +40,7 @@ test "Share gives this shift's takings as the card writes them, and not the best
 
 test "the link that's shared has the game's own path, and nothing that came with the night" {
   tab = open_game("/index.html?from=chat&night=01#top")
-  finish_night_one(tab)
+  save_night_one(tab)
   tab.click("Share")
   expect (tab.copied() else "").ends_with(". https://page.test/index.html?night=1")
 }
@@ -53,7 +49,7 @@ test "a card that takes another's place shares its own night, and hasn't been co
   tab = open_card()
   tab.click("Share")
   expect tab.is_visible("Copied.")
-  var book = logbook.parse(tab.stored(:unsent, "shift") else "") else panic("nothing is saved")
+  var book = saved_book(tab)
   expect book.begin(9999)
   while book.shift is some(shift) and not shift.is_over() {
     book.enter(Delivery {
@@ -87,11 +83,8 @@ test "if the browser refuses to copy, the card shows the text" with Copier = Ref
 }
 
 test "the card fits a small phone, even with the text to copy" with Copier = RefusingCopier {} {
-  tab = open_blank_tab()
-  tab.add_touch_screen()
-  tab.resize(320, 568)
-  tab.visit("/?night=1")
-  finish_night_one(tab)
+  tab = open_phone("/?night=1")
+  save_night_one(tab)
   is_refused = each(true, false)
   if is_refused { tab.tap("Share") }
   labels = tab.bounding_boxes(css("dialog dt"))
@@ -103,5 +96,5 @@ test "the card fits a small phone, even with the text to copy" with Copier = Ref
   boxes = tab.bounding_boxes(css("dialog :is(h2, button, .dare)"))
   expect boxes.size == if is_refused { 6 } else { 5 }
   expect boxes.all(box => is_inside(box, frame))
-  expect is_inside(frame, BoundingBox { x: 0.0, y: 0.0, width: 320.0, height: 568.0 })
+  expect is_inside(frame, phone_screen)
 }

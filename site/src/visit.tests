@@ -1,6 +1,4 @@
-import ./floors { floors, shot }
-
-type Level = Int where 0 <= it < 8
+import ./floors { Level, floors, shot }
 
 fn play(edit visit: Visit) {
   visit.bowl()
