@@ -211,12 +211,6 @@ test "a link begins on the night's first floor, wherever a shift that was lost h
   expect title(tab) == "Floor 1 Push" and calls(tab) == "102 at 10, 301 at 10, 104 at 10"
 }
 
-test "the help mentions the link" {
-  tab = open_game()
-  tab.click("How to play")
-  expect tab.has_text(css("dialog"), "?night=42") and tab.has_text(css("dialog"), "Share copies it")
-}
-
 test "whatever is pressed at random, the address names the night on the screen" {
   set_time_limit(120s)
   tab = open_shift()

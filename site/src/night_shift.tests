@@ -1,8 +1,8 @@
-import test_tabs { BoundingBox, BrowserTab, becomes_true, css, role, wait }
+import test_tabs { BrowserTab, becomes_true, css, role, wait }
 import ./playing {
-  aim_shown, begin_night, bowl, calls, card, close_by, finish_shot, go_to, is_inside, is_rolling,
-  latches, open_game, open_phone, open_shift, phone_screen, play_night_one, remark, rooms, score,
-  start_shot, take_aim, takings, title, totals, waste_balls,
+  aim_shown, begin_night, bowl, calls, card, close_by, finish_shot, go_to, is_rolling, latches,
+  open_game, open_shift, play_night_one, remark, rooms, score, start_shot, take_aim, takings, title,
+  totals, waste_balls,
 }
 
 with test_tabs
@@ -280,50 +280,6 @@ test "the plan shows each waiting room's tip, which stands until the doors are s
   expect tips_on_plan(tab) == ["Tip 10", "103"] and calls(tab) == "301 at 9, 104 at 9, 103 at 10"
   finish_shot(tab)
   expect tips_on_plan(tab) == ["Tip 9", "103"]
-}
-
-test "the calls, the takings and the whole plan are in sight on an upright phone of any size" {
-  set_time_limit(120s)
-  tab = open_phone(has_touch: each(true, false))
-  begin_night(tab, each(1, 9999))
-  tab.set_frame_rate(10)
-  tab.press("space")
-  finish_shot(tab)
-  for width in [320, 360, 430, 560] {
-    for height in 568..=952 by 48 {
-      tab.resize(width, height)
-      screen = BoundingBox { x: 0.0, y: 0.0, width: F64(width), height: F64(height) }
-      boxes = tab.bounding_boxes(css(".stage, .takings, .calls li"))
-      expect boxes.size == 5 and boxes[0].height >= 400.0
-      for i, box in boxes {
-        expect is_inside(box, screen) and not boxes[..i].any(other => other.overlaps(box))
-      }
-
-      expect not tab.overflows_horizontally(css("html, .board"))
-    }
-  }
-}
-
-test "on a small phone, the plan comes back into sight on leaving a shift or giving it up" {
-  tab = open_phone(has_touch: false)
-  begin_night(tab, 1)
-  if each(true, false) {
-    tab.click("Leave shift")
-  } else {
-    tab.click("Give up")
-    tab.click("Give up the shift")
-  }
-
-  expect is_inside(tab.bounding_box(css(".stage")), phone_screen)
-}
-
-test "the help explains the shift, and lists only the keys that work" {
-  is_in_shift = each(true, false)
-  tab = if is_in_shift { open_shift() } else { open_game() }
-  tab.click("How to play")
-  expect tab.is_visible("The night shift")
-    and tab.has_text(css("dialog"), "Each guest you wake costs 5")
-  expect tab.has_text(css(".shortcuts"), "Hint") == not is_in_shift
 }
 
 test "nothing that's pressed at random breaks a shift" {

@@ -1,4 +1,5 @@
-// The ticket's words, as plain lists that calls move between.
+// A shift's rules as README.md gives them, on plain lists that calls move between. This shares no
+// code with shift.stet, so that one slip can't change both.
 data Model {
   list: List<Int>,
   waiting: List<(Int, Int)> = [],
