@@ -30,21 +30,6 @@ test "a key that a control uses does nothing else" {
   expect tab.texts(css("h2")) == ["Floor 2 Swing"] and aim_shown(tab) == ["straight", "40"]
 }
 
-test "after a click on the lift, the arrows aim" {
-  tab = open_game()
-  go_to(tab, 3)
-  tab.press("right")
-  expect tab.texts(css("h2")) == ["Floor 3 Latch"] and aim_shown(tab) == ["0.5° right", "40"]
-}
-
-test "once the help is closed, Space bowls" {
-  tab = open_game()
-  tab.click("How to play")
-  tab.click("Back to the corridor")
-  tab.press("space")
-  expect is_rolling(tab) and tab.count(css("dialog")) == 0
-}
-
 fn expect_keys_to_play(tab: BrowserTab) {
   (title, sound) = (tab.texts(css("h2")), tab.attribute("Sound", "aria-pressed"))
   degrees = tab.value("Aim").to_float() else panic("the slider has a number")

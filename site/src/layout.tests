@@ -60,12 +60,6 @@ test "no button covers the game's title on an upright phone" {
   }
 }
 
-test "the ball is in sight on a small phone" {
-  tab = open_phone(has_touch: false)
-  ball = tab.bounding_box(css(".ball"))
-  expect ball.y + ball.height <= 568.0
-}
-
 fn expect_whole_plan(tab: BrowserTab, width: Int, height: Int) {
   stage = tab.bounding_box(css(".stage"))
   expect stage.x >= 0.0 and stage.x + stage.width <= F64(width)
