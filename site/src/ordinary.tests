@@ -1,9 +1,23 @@
 import test_tabs { css, wait }
 import ./playing {
-  aim_shown, bowl, finish_shot, go_to, latches, open_game, remark, rooms, score, take_aim,
+  aim_shown, bowl, card, finish_shot, go_to, latches, open_game, remark, rooms, score, take_aim,
+  title,
 }
 
 with test_tabs
+
+test "the first floor goes as README.md tells it" {
+  tab = open_game()
+  expect title(tab) == "Floor 1 Push" and rooms(tab, "waiting") == ["101", "102"]
+  bowl(tab, 1, 62)
+  expect aim_shown(tab) == ["1.0° right", "62"]
+  expect remark(tab) == "Mme Duval thanks you for a croissant."
+  bowl(tab, -39, 50)
+  expect aim_shown(tab) == ["39.0° left", "50"] and card(tab)[1] == "Impeccable service"
+  expect card(tab).last() == "You have 3 of the hotel's 24 stars."
+  tab.click("Next floor")
+  expect title(tab) == "Floor 2 Swing"
+}
 
 test "a ball that reaches a rug serves that room" {
   tab = open_game()
