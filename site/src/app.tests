@@ -1,10 +1,10 @@
 // The plan draws what the rules say is there.
 import math { pi }
 import test_tabs { BrowserTab, becomes_true, css, wait }
+import ./alley { Event, Alley }
 import ./door { Door }
 import ./floors { floors }
 import ./geometry { Area, area }
-import ./alley { Event, Alley }
 import ./views/svg
 import ./playing { aim_shown, bowl, finish_shot, go_to, open_game, rooms, take_aim }
 

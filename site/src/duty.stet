@@ -1,8 +1,8 @@
 // The night shift, as this tab plays it. How one begins and ends is in changeover.stet.
 import page
+import ./alley { Alley }
 import ./bookkeeper
 import ./logbook { Delivery }
-import ./alley { Alley }
 import ./post
 import ./replay
 import ./rounds

@@ -1,7 +1,7 @@
 import math { pi }
+import ./alley { Event, Alley }
 import ./door { Fitting }
 import ./geometry { Line, edges }
-import ./alley { Event, Alley }
 import ./watching { crosses, gap, watch_shot }
 
 pub type Level = Int where 0 <= it < 8

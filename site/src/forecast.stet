@@ -1,7 +1,7 @@
 // What the bowler can see of a shot before taking it.
+import ./alley { Event, Alley }
 import ./ball { Aim }
 import ./geometry { Vector }
-import ./alley { Event, Alley }
 
 // The rest of the shot is left to the bowler's judgment.
 const sight_past_contact = 170.0

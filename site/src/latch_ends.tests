@@ -1,9 +1,9 @@
 // Balls that meet a latched door near one of its ends, where it joins the wall.
+import ./alley { Event, Alley }
 import ./ball { Aim, Knock }
 import ./floors { floors, shot }
 import ./forecast { forecast }
 import ./geometry { Line }
-import ./alley { Event, Alley }
 import ./watching { gap, is_beside, side, watch_shot }
 
 // What a ball on a fresh floor meets first. `knock` is none if that's a wall.

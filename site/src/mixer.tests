@@ -1,5 +1,5 @@
-import ./floors { floors, shot }
 import ./alley { Event, Alley }
+import ./floors { floors, shot }
 import ./notes { Note }
 
 // How loud the tones are together, by Web Audio's formula for an exponential ramp.

@@ -1,7 +1,7 @@
 // Which notes each thing that happens should sound.
+import ./alley { Event }
 import ./geometry { Vector }
 import ./ledger { Bang }
-import ./alley { Event }
 
 pub type Voice = thud | chime | buzz
 

@@ -1,7 +1,7 @@
 // What the night porter says about a shot.
+import ./alley { Event, Alley }
 import ./ball { Knock }
 import ./door { Answer }
-import ./alley { Event, Alley }
 import ./roster
 import ./shift { News, Shift }
 

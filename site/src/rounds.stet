@@ -1,7 +1,7 @@
 // Lays out a floor from a shift's books, and works out what a ball does there.
+import ./alley { Alley }
 import ./ball { Aim }
 import ./floors { floors }
-import ./alley { Alley }
 import ./plan { Plan, Room }
 import ./roster
 import ./shift { Latch, Outcome, Shift, is_waiting }

@@ -1,8 +1,8 @@
 // The game that's on the screen. This chooses between the two ways of playing, so that the plan and
 // the controls needn't: the ordinary floors are in ordinary.stet, and the night shift in duty.stet.
+import ./alley { step_seconds }
 import ./duty
 import ./floors { floors }
-import ./alley { step_seconds }
 import ./ordinary
 import ./sound
 import ./way { Move }

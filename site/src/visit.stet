@@ -1,10 +1,10 @@
 // The bowler's time on one floor: the alley, the aim, and all that can be taken back.
 import extra/undo
+import ./alley { Event, Alley, keeps_latches }
 import ./ball { Aim }
 import ./floors { Floor }
 import ./forecast { extend_path }
 import ./geometry { Vector }
-import ./alley { Event, Alley, keeps_latches }
 import ./notes { Note }
 import ./remarks
 import ./score { Score }

@@ -1,8 +1,8 @@
 // Watches a shot from outside, by the places of things. It shares no code with the collisions.
+import ./alley { Event, Alley, step_seconds }
 import ./ball { Aim, Ball }
 import ./door { Door }
 import ./geometry { Line, Vector }
-import ./alley { Event, Alley, step_seconds }
 
 // The ball's radius is 12, and a palm's is 20. A ball that's squeezed between two things sinks a
 // little way into one of them.

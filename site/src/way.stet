@@ -1,7 +1,7 @@
 // What the two ways of playing have in common. Each says what it's showing, and answers each move.
+import ./alley { Event, Alley }
 import ./ball { Aim }
 import ./geometry { Vector }
-import ./alley { Event, Alley }
 
 // The floor that's on the screen. `trail` and `events` are those of the latest ball.
 pub data Showing { level: Int, alley: Alley, aim: Aim, trail: List<Vector>, events: List<Event> }

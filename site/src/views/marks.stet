@@ -1,9 +1,9 @@
 // The marks that a shot leaves on the plan, each of which appears as it happens.
+import ../alley { Event }
 import ../ball { Knock }
 import ../door { Fitting }
 import ../geometry { Vector }
 import ../ledger { Bang }
-import ../alley { Event }
 import ./doors { latch_place }
 import ./svg
 
